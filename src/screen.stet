@@ -1,0 +1,68 @@
+// The screen that a person would see, rebuilt from a program's output.
+import unicode
+import extra/tui
+
+// A row or a column, counted from 1 as editors do.
+pub data Position { row: Int, column: Int }
+
+// Each row is padded with spaces to the full width. The cursor is none while it's hidden.
+pub data Screen { rows: List<Text>, cursor: Position? }
+
+pub fn Screen.text(self) -> Text { @rows.map(row => row.trim_end()).join("\n").trim_end() }
+
+// Returns all that's above the cursor or to its left, as one line, so that text may wrap.
+pub fn Screen.before_cursor(self) -> Text? {
+  cursor = try @cursor
+  left = unicode.truncate(@rows[cursor.row - 1], cursor.column - 1, ellipsis: "")
+  @rows[..cursor.row - 1].join("") + left
+}
+
+pub type Emulator { pane: tui.Pane, replies: List<u8> = [] }
+
+pub fn Emulator.new(columns: tui.Dimension, rows: tui.Dimension) -> Emulator {
+  var pane = tui.Pane.new(columns, rows, 0)
+
+  // Editors ask for the colors as they start, and some wait for the answer.
+  pane.set_colors(foreground: (229, 229, 229), background: (0, 0, 0))
+  Emulator { pane }
+}
+
+const end_of_update = "\u{1b}[?2026l"
+
+// Splits output after each synchronized update. Otherwise a finished update would stay hidden
+// whenever the start of the next one was read along with it.
+pub fn redraws(output: [u8]) -> List<[u8]> {
+  var pieces = List<[u8]>(), start = 0
+  while start < output.size {
+    marker = output[start..].find_bytes(end_of_update)
+    end = if marker is some(at) { start + at + end_of_update.size } else { output.size }
+    pieces.push(output[start..end])
+    start = end
+  }
+
+  pieces
+}
+
+// Returns the screen after this output, or none in the middle of a synchronized update, which a
+// terminal doesn't show.
+pub fn Emulator.draw(edit self, output: [u8]) -> Screen? {
+  @replies.extend(@pane.push(output))
+  if @pane.is_updating() { none } else { @screen() }
+}
+
+pub fn Emulator.screen(self) -> Screen {
+  frame = @pane.frame(0)
+  lines = frame.text().lines()
+  Screen {
+    rows: List.filled_by(frame.rows, row => unicode.pad_end(lines.get(row) else "", frame.columns)),
+    cursor: frame.cursor.map(((column, row)) => Position { row: row + 1, column: column + 1 }),
+  }
+}
+
+// Returns the answers to the queries that the program has made since the last call.
+pub fn Emulator.take_replies(edit self) -> List<u8> { replace(edit @replies, []) }
+
+// Returns what the terminal sends for a keystroke, which depends on the modes that the program set.
+pub fn Emulator.encode(self, stroke: tui.Keystroke) -> List<u8> {
+  @pane.encode_event(:key(stroke.key, stroke.mods), 0, 0)
+}

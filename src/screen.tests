@@ -1,0 +1,46 @@
+// Returns a screen of 20 by 3 after this output.
+pub fn drawn(output: Str) -> Screen {
+  var emulator = Emulator.new(20, 3)
+  emulator.draw(output) else panic("the update isn't finished")
+}
+
+test "escape sequences move the cursor and leave no text" {
+  screen = drawn("one\r\n\u{1b}[31mtwo\u{1b}[1;2HX")
+  expect screen.text() == "oXe\ntwo"
+  expect screen.cursor == Position { row: 1, column: 3 }
+  expect screen.rows.map(row => row.size) == [20, 20, 20]
+}
+
+test "the text before the cursor keeps spaces, wide characters and wrapped rows" {
+  expect drawn("a b ").before_cursor() == "a b "
+  expect drawn("日本語\u{1b}[2D").before_cursor() == "日本"
+  expect drawn("0123456789abcdefghijKL").before_cursor() == "0123456789abcdefghijKL"
+  expect drawn("a\u{1b}[?25l").before_cursor() is none
+}
+
+test "a synchronized update shows only once it ends" {
+  var emulator = Emulator.new(20, 3)
+  pieces = redraws("\u{1b}[?2026hone\u{1b}[?2026l\u{1b}[?2026h two")
+  expect pieces.map(piece => emulator.draw(piece)?.text()) == ["one", none]
+  expect emulator.draw("\u{1b}[?2026l")?.text() == "one two"
+}
+
+test "a query is answered once" {
+  var emulator = Emulator.new(20, 3)
+  _ = emulator.draw("ab\u{1b}[6n")
+  expect emulator.take_replies() == "\u{1b}[1;3R".bytes
+  expect emulator.take_replies().is_empty()
+}
+
+test "arrow keys follow the mode that the program set" {
+  var emulator = Emulator.new(20, 3)
+  expect emulator.encode(tui.Keystroke { key: :down }) == "\u{1b}[B".bytes
+  _ = emulator.draw("\u{1b}[?1h")
+  expect emulator.encode(tui.Keystroke { key: :down }) == "\u{1b}OB".bytes
+}
+
+test "any output can be split and drawn" (output: List<u8>) {
+  var emulator = Emulator.new(5, 2)
+  expect redraws(output).sum(piece => piece.size) == output.size
+  for piece in redraws(output) { _ = emulator.draw(piece)?.before_cursor() }
+}
