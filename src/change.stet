@@ -1,0 +1,73 @@
+// The screen change that proves a key finished.
+import ./screen { Position, Screen }
+
+// With no row, text may be on any of them.
+pub type Condition =
+  | shows(text: Text, row: Int?)
+  | hides(text: Text, row: Int?)
+  | cursor_after(Text)
+  | cursor_at(Position)
+
+// A change has appeared when its conditions all hold, and didn't all hold on the screen before.
+pub data Change { conditions: List<Condition> }
+
+pub fn Change.is_on(self, screen: Screen) -> Bool {
+  @conditions.all(condition => condition.holds(screen))
+}
+
+fn Condition.holds(self, screen: Screen) -> Bool {
+  match self {
+    :shows(text, row) => is_shown(screen, text, row)
+    :hides(text, row) => not is_shown(screen, text, row)
+    :cursor_after(text) => screen.before_cursor() is some(before) and before.ends_with(text)
+    :cursor_at(position) => screen.cursor == position
+  }
+}
+
+fn is_shown(screen: Screen, text: Str, row: Int?) -> Bool {
+  if row is some(number) { return has_text(screen.rows[number - 1], text) }
+  screen.rows.any(line => has_text(line, text))
+}
+
+// Numbers only match whole, or "line 12" would prove the key that was to show "line 1".
+fn has_text(line: [u8], text: [u8]) -> Bool {
+  var from = 0
+  while from <= line.size and line[from..].find_bytes(text) is some(offset) {
+    start = from + offset
+    if not splits_number(line, start) and not splits_number(line, start + text.size) { return true }
+    from = start + 1
+  }
+
+  false
+}
+
+fn splits_number(line: [u8], at: Int) -> Bool {
+  0 < at < line.size and line[at - 1].is_digit() and line[at].is_digit()
+}
+
+// Fills in the placeholders for an action's key, where `index` counts from 0. {typed} is the
+// action's text up to that key, and {10,20..} is 10 for the first key, 20 for the second, and so
+// on. Any other braces stand for themselves, since editors often show code.
+pub fn fill_in(template: Str, index: Size, typed: Str) -> Text {
+  var filled = "", rest = template
+  while rest.cut('{') is (before, some(opened)) {
+    filled.add(before)
+    if opened.cut('}') is (name, some(after)) and placeholder(name, index, typed) is some(value) {
+      filled.add(value)
+      rest = after
+    } else {
+      filled.push('{')
+      rest = opened
+    }
+  }
+
+  filled + rest
+}
+
+fn placeholder(name: Str, index: Size, typed: Str) -> Text? {
+  if name == "typed" { return typed }
+  (left, right) = (try name.strip_suffix("..")).cut(',')
+  first = i128(try left.to_int())
+  second = i128(try (try right).to_int())
+  "{first + (second - first) * index}"
+}
