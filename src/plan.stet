@@ -1,0 +1,197 @@
+// Reads a plan of actions, and works out when each of its keys is due.
+import shlex
+import time
+import extra/tui { Dimension, Keystroke }
+import ./change { Change, Condition, fill_in }
+import ./screen { Position }
+
+pub data Plan {
+  settings: Settings,
+  ready: Change,
+  actions: List<Text>,  // Their names. Actions that share a name are reported as one.
+  keys: List<Key>,      // In the order that they're due.
+  length: Duration,     // Up to the end of the last action's pause.
+}
+
+pub data Settings {
+  columns: Dimension = 80,
+  rows: Dimension = 24,
+  every: Duration = 73ms,  // An odd interval keeps keys from falling in step with a frame timer.
+  pause: Duration = 300ms,
+  timeout: Duration = 2s,
+  startup: Duration = 10s,
+  starts_with_echo: Bool = false,
+}
+
+pub data Key {
+  action: Size,
+  strokes: List<Keystroke>,  // Several are sent in one write, and count as one key.
+  due: Duration,             // Counted from when the build is ready.
+  change: Change,
+  proves_previous: Bool,  // Its change can only appear once the key before it has taken effect.
+}
+
+pub data PlanError { line: Int?, message: Text }
+
+data Line { number: Int, words: List<Text> }
+
+// A `ready` or `action` line, and the lines that follow it.
+data Section { head: Line, body: List<Line> = [] }
+
+// One key of an action, and the action's text up to that key.
+data Press { strokes: List<Keystroke>, typed: Text = "" }
+
+pub fn parse(text: Str) -> Plan {
+  var settings = Settings {}, sections = List<Section>()
+  for index, source in text.lines() {
+    words = shlex.split(source, skip_comments: true)
+      else fail PlanError { line: index + 1, message: "a quote or an escape isn't finished" }
+    line = Line { number: index + 1, words }
+    match line.words {
+      [] => {}
+      ["ready"] | ["action", _, ..] => sections.push(Section { head: line })
+      _ if sections.is_empty() => settings.set(line)
+      _ => sections[sections.size - 1].body.push(line)
+    }
+  }
+
+  if sections.size < 2 or sections[0].head.words != ["ready"] {
+    fail PlanError { line: none, message: "a plan needs `ready`, and then at least one action" }
+  }
+
+  ready = sections[0].change(sections[0].body, settings, 0, "")
+  var plan = Plan { settings, ready, actions: [], keys: [], length: settings.pause }
+  for section in sections[1..] { plan.add_action(section) }
+  plan
+}
+
+fn Settings.set(edit self, line: Line) {
+  match line.words {
+    ["size", columns, rows] => {
+      @columns = line.number_up_to(columns, 0xffff)
+      @rows = line.number_up_to(rows, 0xffff)
+    }
+    ["every", word] => @every = line.duration(word)
+    ["pause", word] => @pause = line.duration(word)
+    ["timeout", word] => @timeout = line.duration(word)
+    ["startup", word] => @startup = line.duration(word)
+    ["start", "with", "echo"] => @starts_with_echo = true
+    _ => fail line.error("expected a setting, such as `size 80 24` or `every 50ms`, or `ready`")
+  }
+}
+
+fn Plan.add_action(edit self, section: Section) {
+  if section.head.words == ["ready"] { fail section.head.error("`ready` can only come once") }
+
+  var timing = copy @settings, continues = false
+  var presses = List<Press>(), conditions = List<Line>()
+  for line in section.body {
+    match line.words {
+      ["every" | "pause", _] => timing.set(line)
+      ["proves", "previous"] if @keys.is_empty() => fail line.error("no action comes before this")
+      ["proves", "previous"] => continues = true
+      ["press" | "type", ..] if not presses.is_empty() =>
+        fail line.error("an action has only one `press` or `type`")
+      ["press" | "type", ..] => presses = line.presses()
+      _ => conditions.push(line)
+    }
+  }
+
+  if presses.is_empty() {
+    fail section.head.error("this action has no `press` or `type`")
+  }
+
+  name = section.head.words[1..].join(" ")
+  @actions.push_unique(name)
+  action = @actions.find(name) else panic("the name was just added")
+  for index, press in presses {
+    change = section.change(conditions, @settings, index, press.typed)
+    if index > 0 and change == @keys[@keys.size - 1].change {
+      fail section.head.error(`each key needs a change of its own, so use {typed} or {1,2..}`)
+    }
+
+    proves_previous = index > 0 or continues
+    @keys.push(Key { action, strokes: press.strokes, due: @length, change, proves_previous })
+    @length += if index + 1 < presses.size { timing.every } else { timing.pause }
+  }
+}
+
+fn Line.presses(self) -> List<Press> {
+  match @words {
+    ["type", text] if not text.is_empty() => {
+      var presses = List<Press>(), typed = ""
+      for character in text.chars {
+        if Int(character) is 0..=31 | 127 { fail @error("use `press` for a key such as enter") }
+        typed.push_char(character)
+        presses.push(Press { strokes: [Keystroke { key: :char(character) }], typed })
+      }
+
+      presses
+    }
+    ["type", ..] => fail @error("expected `type \"TEXT\"`")
+    _ if @words.size >= 4 and @words[@words.size - 1] == "times" => {
+      count = @number_up_to(@words[@words.size - 2], Size.max_items())
+      List.filled(count, @chord(@words[1..@words.size - 2]))
+    }
+    [_, _, ..] => [@chord(@words[1..])]
+    _ => fail @error("expected `press KEY` or `press KEY 10 times`")
+  }
+}
+
+fn Line.chord(self, names: [Text]) -> Press {
+  var strokes = List<Keystroke>()
+  for name in names {
+    stroke = Keystroke.read(name)
+      else fail @error("\"{name}\" isn't a key, such as x, enter, pagedown or ctrl+f")
+    if stroke.mods.has_super { fail @error("a terminal can't send {name}") }
+    strokes.push(stroke)
+  }
+
+  Press { strokes }
+}
+
+fn Section.change(self, lines: [Line], settings: Settings, index: Size, typed: Str) -> Change {
+  if lines.is_empty() {
+    fail @head.error("say what the screen does, as in `shows \"TEXT\"`")
+  }
+
+  var conditions = List<Condition>()
+  for line in lines {
+    filled = Line { ..line, words: line.words.map(word => fill_in(word, index, typed)) }
+    conditions.push(filled.condition(settings))
+  }
+
+  Change { conditions }
+}
+
+fn Line.condition(self, settings: Settings) -> Condition {
+  if @words.has("") { fail @error("empty text proves nothing") }
+
+  match @words {
+    ["shows", text] => :shows(text, none)
+    ["hides", text] => :hides(text, none)
+    ["row", row, "shows", text] => :shows(text, @number_up_to(row, settings.rows))
+    ["row", row, "hides", text] => :hides(text, @number_up_to(row, settings.rows))
+    ["cursor", "after", text] => :cursor_after(text)
+    ["cursor", "at", row, column] => :cursor_at(Position {
+      row: @number_up_to(row, settings.rows),
+      column: @number_up_to(column, settings.columns),
+    })
+    _ => fail @error(
+      "expected `[row N] shows TEXT`, `[row N] hides TEXT`, `cursor after TEXT` or "
+        + "`cursor at ROW COLUMN`"
+    )
+  }
+}
+
+fn Line.number_up_to(self, word: Str, largest: Int) -> Int {
+  if word.to_int() is some(number) and 1 <= number <= largest { return number }
+  fail @error("\"{word}\" isn't a number from 1 to {largest}")
+}
+
+fn Line.duration(self, word: Str) -> Duration {
+  if time.parse_duration(word) is some(duration) and duration > 0s { return duration }
+  fail @error("\"{word}\" isn't a length of time above zero, such as 50ms or 2s")
+}
+
+fn Line.error(self, message: Str) -> PlanError { PlanError { line: @number, message } }

@@ -1,0 +1,96 @@
+const sample = """
+  # Settings come first.
+  size 100 30
+  every 50ms
+  pause 1s
+  timeout 5s
+
+  ready
+    shows "notes.txt"
+
+  action type a word
+    type "a é"
+    cursor after "\{typed}"
+
+  action scroll  # by pages
+    press ctrl+f 2 times
+    every 10ms
+    pause 100ms
+    row 1 shows "line \{29,57..}"
+    cursor at 1 1
+
+  action type a word
+    press g g
+    proves previous
+    hides x
+  """
+
+test "keys are due at fixed times, with a pause around each action" {
+  plan = parse(sample)
+  expect plan.keys.map(key => key.due.ms()) == [1000, 1050, 1100, 2100, 2110, 2210]
+  expect plan.length == 3210ms
+  expect plan.settings == Settings { columns: 100, rows: 30, every: 50ms, pause: 1s, timeout: 5s }
+}
+
+test "each key gets its own change" {
+  plan = parse(sample)
+  expect plan.ready.conditions == [:shows("notes.txt", none)]
+  expect plan.keys[1].change.conditions == [:cursor_after("a ")]
+  expect plan.keys[4].change.conditions
+    == [:shows("line 57", 1), :cursor_at(Position { row: 1, column: 1 })]
+  expect plan.keys.map(key => key.proves_previous) == [false, true, true, false, true, true]
+}
+
+test "a chord is one key, and actions that share a name are one action" {
+  plan = parse(sample)
+  expect plan.keys.map(key => key.strokes.map(stroke => "{stroke}").join(" "))
+    == ["a", "space", "é", "ctrl+f", "ctrl+f", "g g"]
+  expect plan.actions == ["type a word", "scroll"]
+  expect plan.keys.map(key => key.action) == [0, 0, 0, 1, 1, 0]
+}
+
+// Returns the mistake in a plan, whose lines are separated by semicolons here.
+fn mistake(lines: Str) -> Text {
+  _ = parse(lines.replace(";", "\n")) catch e { return "{e.line else 0}: {e.message}" }
+  "none"
+}
+
+fn action_mistake(body: Str) -> Text { mistake("ready;shows x;action a;{body}") }
+
+test "a mistake in the settings or the outline is refused" {
+  expect mistake("") == "0: a plan needs `ready`, and then at least one action"
+  expect mistake("action a;action b").starts_with("0: a plan needs")
+  expect mistake("size 80 0") == `1: "0" isn't a number from 1 to 65535`
+  expect mistake(";every 0ms").starts_with(`2: "0ms" isn't a length of time`)
+  expect mistake("speed 3").starts_with("1: expected a setting")
+  expect mistake("ready;shows 'x") == "2: a quote or an escape isn't finished"
+  expect action_mistake("press a;shows a;ready") == "6: `ready` can only come once"
+}
+
+test "an action needs keys that a terminal can send" {
+  expect action_mistake("shows a") == "3: this action has no `press` or `type`"
+  expect action_mistake("press a;type b") == "5: an action has only one `press` or `type`"
+  expect action_mistake("press").starts_with("4: expected `press KEY`")
+  expect action_mistake("type ''").starts_with("4: expected `type")
+  expect action_mistake("type 'a\tb'") == "4: use `press` for a key such as enter"
+  expect action_mistake("press pgdn").starts_with(`4: "pgdn" isn't a key`)
+  expect action_mistake("press cmd+s") == "4: a terminal can't send cmd+s"
+  expect action_mistake("press a 0 times").starts_with(`4: "0" isn't a number`)
+}
+
+test "a change that could prove nothing is refused" {
+  expect action_mistake("press a").starts_with("3: say what the screen does")
+  expect action_mistake("press a;show a").starts_with("5: expected `[row N] shows")
+  expect action_mistake("press a;shows ''") == "5: empty text proves nothing"
+  expect action_mistake("press a 2 times;shows a").starts_with("3: each key needs a change")
+  expect action_mistake("press a;proves previous") == "5: no action comes before this"
+  expect action_mistake(`press a 25 times;row {1,2..} shows a`)
+    == `5: "25" isn't a number from 1 to 24`
+}
+
+test "a damaged plan is refused, or its keys are still in order" (position: u16, byte: u8) {
+  var damaged = copy sample.bytes
+  damaged[Int(position) % damaged.size] = byte
+  plan = parse(damaged.utf8_lossy()) catch _ { return }
+  expect plan.keys.map(key => key.due).is_sorted()
+}
