@@ -1,0 +1,122 @@
+// Decides what became of each key. Times are counted from when the build was ready.
+import ./plan { Key }
+import ./screen { Screen }
+
+// Both are counted from when the key was due, and not from when it was typed or read.
+pub data Delays { first_response: Duration, completed: Duration }
+
+// A merged key was finished by a redraw that also finished a later key.
+pub type Outcome = answered(Delays) | merged(Delays) | unanswered
+
+pub fn Outcome.delays(self) -> Delays? {
+  match self {
+    :answered(delays) | :merged(delays) => delays
+    :unanswered => none
+  }
+}
+
+pub data KeyResult {
+  outcome: Outcome = :unanswered,
+  bytes: Int = 0,
+  lateness: Duration? = none,   // How long after it was due it was typed, if it ever was.
+  was_on_screen: Bool = false,  // Whether its change was on the screen before it was typed.
+}
+
+// A key that has been typed, and may still finish in time.
+data Waiting { index: Size, is_on_screen: Bool, first_output: Duration? = none }
+
+pub type Ledger {
+  keys: [Key],
+  timeout: Duration,
+  pub readonly results: List<KeyResult>,
+  typed_count: Size = 0,
+  waiting: List<Waiting> = [],
+  progress: Size = 0,  // The build has moved past the keys before this one, finished or not.
+}
+
+pub fn Ledger.new(keys: [Key], timeout: Duration) -> Ledger {
+  Ledger { keys, timeout, results: List.filled(keys.size, KeyResult {}) }
+}
+
+pub fn Ledger.next_key(self) -> read Key? { @keys.get(@typed_count) }
+
+// Returns when the last key that's still waiting runs out of time.
+pub fn Ledger.deadline(self) -> Duration? {
+  newest = try @waiting.last()
+  @keys[newest.index].due + @timeout
+}
+
+// Records that the next key has been typed, while this screen was showing.
+pub fn Ledger.note_typed(edit self, now: Duration, screen: Screen) {
+  require @typed_count < @keys.size
+
+  index = @typed_count
+  is_on_screen = @keys[index].change.is_on(screen)
+  @results[index].lateness = now - @keys[index].due
+  @results[index].was_on_screen = is_on_screen
+  @waiting.push(Waiting { index, is_on_screen })
+  @typed_count += 1
+}
+
+// Records that the build wrote `size` bytes. `screen` is what they left showing, or none if they
+// were only part of a synchronized update.
+pub fn Ledger.note_output(edit self, now: Duration, size: Size, screen: Screen?) {
+  if @typed_count == 0 { return }
+
+  @waiting.retain(key => now - @keys[key.index].due <= @timeout)
+  for edit key in @waiting { key.first_output = key.first_output else now }
+
+  proved = if screen is some(shown) { @find_appeared(shown) } else { [] }
+  if proved.last() is some(answered) {
+    @finish(proved, answered, now)
+    @results[answered].bytes += size
+  } else {
+    @results[@key_being_drawn()].bytes += size
+  }
+}
+
+// Returns the waiting keys whose changes have just appeared, in order.
+fn Ledger.find_appeared(edit self, screen: Screen) -> List<Size> {
+  var appeared = List<Size>()
+  for edit key in @waiting {
+    change = @keys[key.index].change
+    is_on_screen = change.is_on(screen)
+
+    // A menu that opens once proves only the oldest of the keys that were to open it.
+    is_taken = appeared.any(earlier => @keys[earlier].change == change)
+    if is_on_screen and not key.is_on_screen and not is_taken { appeared.push(key.index) }
+    key.is_on_screen = is_on_screen
+  }
+
+  appeared
+}
+
+// Finishes the keys whose changes appeared, and the earlier keys that those prove too.
+fn Ledger.finish(edit self, proved: [Size], answered: Size, now: Duration) {
+  var implied: Size? = none
+  for edit key in reverse @waiting {
+    // The output so far was for an earlier key, so this one hasn't had a response yet.
+    if key.index > answered { key.first_output = none }
+    if not proved.has(key.index) and implied != key.index { continue }
+
+    due = @keys[key.index].due
+    first_output = key.first_output else panic("every waiting key has seen this output")
+    delays = Delays { first_response: first_output - due, completed: now - due }
+    @results[key.index].outcome = if key.index == answered {
+      :answered(delays)
+    } else {
+      :merged(delays)
+    }
+
+    implied = if @keys[key.index].proves_previous { Size.of(key.index - 1) } else { none }
+  }
+
+  @waiting.retain(key => @results[key.index].outcome is :unanswered)
+  @progress = max(@progress, answered + 1)
+}
+
+// Output that finishes no key is for the oldest key that the build hasn't reached the end of. If
+// there's none, it's the tail of the last key's redraw.
+fn Ledger.key_being_drawn(self) -> Int {
+  @waiting.first_where(key => key.index >= @progress)?.index else (@typed_count - 1)
+}
