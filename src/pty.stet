@@ -1,0 +1,120 @@
+// A build that's running on a pseudo-terminal of its own.
+import error
+import exec
+import net
+import tasks
+import ./plan { Settings }
+
+// Reading no more than this at a time keeps a flood of output from holding up the next key.
+const max_read_bytes = 65_536
+
+// A read can't wait for room to write as well, so input that didn't fit is tried again this often.
+const retry_interval = 1ms
+
+const echo_flags: [exec.TerminalFlag] = [:echo, :echonl]
+
+pub type Pty {
+  child: exec.Child,
+  master: net.ConnId,
+  unsent: List<u8> = [],
+  pub readonly had_echo_on: Bool = false,
+}
+
+// `words` is the program and its arguments.
+pub fn Pty.start(words: [Text], settings: Settings) -> Pty {
+  var modes = exec.TerminalModes {}
+  modes.set([:echo], settings.starts_with_echo)
+  options = exec.Start {
+    input: :terminal,
+    output: :terminal,
+    error: :terminal,
+    columns: settings.columns,
+    rows: settings.rows,
+    terminal_modes: modes,
+    group: :tree(0s),  // Nothing that one trial starts may live on to slow down the next.
+    settings: [
+      exec.EnvVar { name: "TERM", value: "xterm-256color" },
+      exec.unset("COLUMNS"),
+      exec.unset("LINES"),
+    ],
+  }
+
+  child = match exec.start(exec.any_program(words[0], words[1..]), options) {
+    :started(started) => started
+    :not_runnable => fail error.other("it isn't a binary or a script with a #! line")
+    :failed(cause) => fail error.other("it didn't start: {cause}")
+  }
+
+  master = Exec.stream(child, :input) else panic("the input is a terminal")
+  Pty { child, master }
+}
+
+// Never waits, so a build that has stopped reading can't hold up the schedule.
+pub fn Pty.send(edit self, bytes: [u8]) {
+  @unsent.extend(bytes)
+  if @unsent.is_empty() { return }
+
+  // An echo would come back among the build's output, where nothing could tell the two apart.
+  if is_echoing(@master) {
+    @had_echo_on = true
+    switch_echo_off(@master)
+    if is_echoing(@master) { return }
+  }
+
+  match Net.write_some(@master, @unsent) {
+    :sent(count) => @unsent.remove_range(0, count)
+    :closed => @unsent.clear()  // The next read reports it.
+    :secured => panic("a terminal has no TLS")
+  }
+}
+
+fn is_echoing(master: net.ConnId) -> Bool {
+  modes = read_modes(master)
+  modes.has(:echo) or modes.has(:echonl)
+}
+
+fn switch_echo_off(master: net.ConnId) {
+  var modes = read_modes(master)
+  modes.set(echo_flags, false)
+  if Exec.set_modes(master, modes) is :failed(cause) {
+    fail error.other("its terminal's echo can't be switched off: {cause}")
+  }
+}
+
+fn read_modes(master: net.ConnId) -> exec.TerminalModes {
+  match Exec.modes(master) {
+    :ok(modes) => modes
+    :failed(cause) => fail error.other("its terminal's modes can't be read: {cause}")
+  }
+}
+
+// Waits up to `limit` for output, and returns what there is, which may be nothing. Returns none
+// once the build has closed its terminal.
+pub fn Pty.receive(self, limit: Duration) -> List<u8>? {
+  wait = if @unsent.is_empty() { limit } else { min(limit, retry_interval) }
+  var output = List<u8>()
+
+  // Unlike a task's sleep, a Timer's isn't rounded up to a millisecond.
+  (read, _) =
+    tasks.race(() => Net.read(@master, edit output, max_read_bytes), () => Timer.sleep(wait))
+  if read is :closed { return none }
+  if read is :malformed { fail error.other("its terminal can't be read") }
+
+  // The kernel hands over 4 KB at a time, and a larger redraw should be judged as one.
+  while output.size < max_read_bytes {
+    got = Net.read_some(@master, edit output, max_read_bytes - output.size)
+    if got is :ok(0) | :closed | :broken { break }
+  }
+
+  output
+}
+
+// Hangs up, as closing a terminal's window does, and says how the build ended.
+pub fn Pty.stop(take self) -> Text {
+  match exec.stop(@child, :hup, 1s) {
+    :exited(code) => "exit code {code}"
+    :killed(signal) => "signal {signal}"
+    :gone => panic("nothing else waits for the build")
+    :timed_out => fail error.other("it can't be stopped")
+  }
+}
