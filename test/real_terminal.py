@@ -1,0 +1,103 @@
+#!/usr/bin/env python3
+"""Measures real programs on real pseudo-terminals.
+
+A busy machine can only make a delay longer, so these check the least that each delay can be.
+"""
+import csv
+import os
+import shlex
+import subprocess
+import sys
+
+TOY = shlex.join([sys.executable, os.path.join(os.path.dirname(__file__), "toy_editor.py")])
+TYPING = """
+every 50ms
+startup 60s
+timeout {timeout}
+ready
+  shows ">"
+action typing
+  type "ab cd"
+  cursor after "{{typed}}"
+"""
+
+
+def measure(plan, baseline, candidate):
+    """Returns the rows for each build's keys in one trial."""
+    with open("plan", "w") as file:
+        file.write(plan)
+    command = [os.environ["PROGRAM"], "plan", baseline, candidate, "--trials", "1"]
+    run = subprocess.run(command, capture_output=True, text=True, timeout=120)
+    rows = list(csv.DictReader(run.stdout.splitlines()))
+    assert rows, run
+    return [[row for row in rows if row["build"] == build] for build in ("baseline", "candidate")]
+
+
+def column(rows, name):
+    return [row[name] for row in rows]
+
+
+def test_a_stall_shows_in_every_key_behind_it():
+    queued, batched = measure(
+        TYPING.format(timeout="20s"), f"{TOY} --stall 2", f"{TOY} --stall 2 --batch"
+    )
+    for rows in (queued, batched):
+        for index, row in enumerate(rows):
+            assert int(row["completed_us"]) >= 2_000_000 - index * 50_000, rows
+    assert column(batched, "outcome")[1:] == ["merged", "merged", "merged", "answered"], batched
+
+
+def test_echo_is_never_a_response():
+    cooked, raw = measure(
+        "start with echo" + TYPING.format(timeout="500ms"),
+        "sh -c 'printf \"> \"; exec sleep 60'",
+        f"{TOY} --echo --mute --stall 60",
+    )
+    for rows in (cooked, raw):
+        assert column(rows, "outcome") == ["unanswered"] * 5, rows
+        assert column(rows, "bytes") == ["0"] * 5, rows
+
+
+def test_a_build_that_switches_echo_on_is_timed_by_its_own_output():
+    plan = TYPING.format(timeout="20s").replace("every 50ms", "every 500ms")
+    plain, echoing = measure(plan, f"{TOY} --delay 0.03", f"{TOY} --delay 0.03 --echo")
+    for rows in (plain, echoing):
+        assert all(int(delay) >= 30_000 for delay in column(rows, "first_us")), rows
+        assert sum(map(int, column(rows, "bytes"))) == 5, rows
+
+
+def test_every_byte_of_a_huge_redraw_is_counted():
+    small, huge = measure(TYPING.format(timeout="20s"), TOY, f"{TOY} --padding 4000000")
+    assert sum(map(int, column(small, "bytes"))) == 5, small
+    assert sum(map(int, column(huge, "bytes"))) == 20_000_005, huge
+
+
+def test_a_build_that_floods_or_never_reads_cannot_hold_up_the_trial():
+    # These keys are several times what a terminal's input queue holds.
+    plan = """
+    every 10us
+    timeout 100ms
+    startup 60s
+    ready
+      shows y
+    action page
+      press pagedown 50000 times
+      shows "page {1,2..}"
+    """
+    for rows in measure(plan, "sh -c 'stty raw; exec yes'", "sh -c 'stty raw; echo y; sleep 600'"):
+        assert column(rows, "outcome") == ["unanswered"] * 50_000
+        assert "" not in column(rows, "typed_late_us")
+
+
+def test_nothing_outlives_its_trial():
+    daemon = "setsid sh -c 'trap \"\" HUP; echo $$ >> pids; printf \">\"; exec sleep 600'"
+    build = shlex.join(["sh", "-c", f"{daemon} & wait"])
+    measure(TYPING.format(timeout="100ms"), build, build)
+    with open("pids") as file:
+        pids = file.read().split()
+    assert len(pids) == 2 and not any(os.path.exists(f"/proc/{pid}") for pid in pids), pids
+
+
+for name, test in list(globals().items()):
+    if name.startswith("test_"):
+        test()
