@@ -6,6 +6,7 @@ import unix
 import ./comparison { Both, Build, BuildFailed, run_trials }
 import ./key_log
 import ./plan { Plan, PlanError }
+import ./report
 
 // Times each key in PLAN on two builds of a terminal program, and says whether they really differ.
 // BASELINE and CANDIDATE are commands, as in 'old/edit notes.txt'.
@@ -14,6 +15,7 @@ data Options {
   baseline: Text,
   candidate: Text,
   trials: TrialCount = 10,  // how many times to run each build
+  csv: Bool,                // list every key as CSV, in place of the report
 }
 
 type TrialCount = Int where it >= 1, "has to be at least 1"
@@ -44,7 +46,9 @@ fn run(options: Options) -> u8 {
     if Terminal.is_terminal(:error) { io.print_error("trial {round} of {options.trials}") }
   })
 
-  io.write_stdout(key_log.text(actions, trials))
+  io.write_stdout(
+    if options.csv { key_log.text(actions, trials) } else { report.text(actions, trials) }
+  )
   0
 }
 

@@ -1,7 +1,7 @@
 // These tests run the real main on a simulated machine, where each build plays a script.
 import exec { Script, ScriptStep }
 import sim
-import server/scenarios { CommandResult, run_command }
+import server/scenarios { CommandResult, run_command, write_file }
 
 with scenarios
 
@@ -39,7 +39,7 @@ fn with_tool(scene: fn()) {
 
 test "the builds take turns, and every key is listed" {
   with_tool(() => {
-    expect run_command("plan slow deaf -n 2").stdout == """
+    expect run_command("plan slow deaf -n 2 --csv").stdout == """
       build,trial,key,action,due_us,typed_late_us,outcome,first_us,completed_us,bytes
       baseline,1,1,"type, quickly",100000,0,answered,60000,60000,1
       baseline,1,2,"type, quickly",150000,0,answered,70000,70000,1
@@ -52,6 +52,42 @@ test "the builds take turns, and every key is listed" {
 
       """
     expect Exec.calls == [["slow"], ["deaf"], ["slow"], ["deaf"]]
+  })
+}
+
+test "the report has each action's counts and percentiles" {
+  with_tool(() => {
+    expect run_command("plan slow deaf -n 2").stdout == """
+      == type, quickly ==
+                 keys  answered  merged  unanswered
+      baseline      4         4       0           0
+      candidate     4         2       0           2
+
+      all keys                       p50      p95      p99      max
+      first response  baseline   60.00ms  70.00ms  70.00ms  70.00ms
+                      candidate   2.00ms      >2s      >2s      >2s
+      completed       baseline   60.00ms  70.00ms  70.00ms  70.00ms
+                      candidate   2.00ms      >2s      >2s      >2s
+      bytes drawn     baseline         1        1        1        1
+                      candidate        0        1        1        1
+
+      The delays include the time that keys were typed late: p50 0.00ms, max 0.00ms.
+
+      """
+  })
+}
+
+test "the report says what spoiled a measurement" {
+  with_tool(() => {
+    Exec.register("quits", Script { code: 9, steps: [:stdout(">")] })
+    Exec.register("stale", Script { steps: [:stdout(">a"), :sleep(1h)] })
+    write_file("plan", "start with echo\n{typing}")
+    expect run_command("plan quits stale -n 1").stdout.contains("""
+      The baseline ended early in trial 1, with exit code 9.
+      The candidate had the terminal's echo on, so it was switched off before typing.
+      The candidate was already showing the change for 1 key of "type, quickly". Check the plan.
+      """)
+    expect run_command("plan quits quits -n 1").stdout.contains("No key was typed.")
   })
 }
 
