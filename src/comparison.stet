@@ -15,6 +15,10 @@ pub fn Both.of<T>(self, build: Build) -> edit T {
   }
 }
 
+pub fn Both.map<T, U>(self, f: fn(T) -> U) -> Both<U> {
+  Both { baseline: f(@baseline), candidate: f(@candidate) }
+}
+
 pub data BuildFailed { build: Build, why: Text, screen: Text = "" }
 
 // Runs `count` trials of each build. `announce` is given each round's number before it begins.
