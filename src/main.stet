@@ -7,6 +7,7 @@ import ./comparison { Both, Build, BuildFailed, run_trials }
 import ./key_log
 import ./plan { Plan, PlanError }
 import ./report
+import ./verdict
 
 // Times each key in PLAN on two builds of a terminal program, and says whether they really differ.
 // BASELINE and CANDIDATE are commands, as in 'old/edit notes.txt'.
@@ -36,20 +37,27 @@ fn command_words(build: Build, command: Str) -> List<Text> {
 }
 
 fn run(options: Options) -> u8 {
-  actions = plan.parse(io.read_text(options.plan.path()))
+  schedule = plan.parse(io.read_text(options.plan.path()))
   commands = Both {
     baseline: command_words(:baseline, options.baseline),
     candidate: command_words(:candidate, options.candidate),
   }
 
-  trials = run_trials(commands, actions, options.trials, round => {
+  trials = run_trials(commands, schedule, options.trials, round => {
     if Terminal.is_terminal(:error) { io.print_error("trial {round} of {options.trials}") }
   })
 
+  rows = verdict.compare(schedule, trials)
+  conclusion = verdict.decide(rows, trials)
   io.write_stdout(
-    if options.csv { key_log.text(actions, trials) } else { report.text(actions, trials) }
+    if options.csv {
+      key_log.text(schedule, trials)
+    } else {
+      report.text(schedule, trials, rows, conclusion)
+    }
   )
-  0
+
+  conclusion.exit_code
 }
 
 fn main() -> u8 {

@@ -55,13 +55,13 @@ test "the builds take turns, and every key is listed" {
   })
 }
 
-test "the report has each action's counts and percentiles" {
+test "the report has each action's counts, percentiles and differences" {
   with_tool(() => {
-    expect run_command("plan slow deaf -n 2").stdout == """
+    expect run_command("plan slow deaf -n 6").stdout == """
       == type, quickly ==
                  keys  answered  merged  unanswered
-      baseline      4         4       0           0
-      candidate     4         2       0           2
+      baseline     12        12       0           0
+      candidate    12         6       0           6
 
       all keys                       p50      p95      p99      max
       first response  baseline   60.00ms  70.00ms  70.00ms  70.00ms
@@ -71,7 +71,17 @@ test "the report has each action's counts and percentiles" {
       bytes drawn     baseline         1        1        1        1
                       candidate        0        1        1        1
 
+      median trial        baseline  candidate    change          95% interval      p  verdict
+      first response p50   60.00ms     2.00ms  -58.00ms  -58.00ms to -58.00ms  0.002  faster
+      completed p50        60.00ms     2.00ms  -58.00ms  -58.00ms to -58.00ms  0.002  faster
+      completed p95        70.00ms        >2s         -                     -  0.002  SLOWER
+      completed max        70.00ms        >2s         -                     -  0.002  SLOWER
+      unanswered keys            0          1        +1              +1 to +1  0.002  MORE
+      bytes drawn                2          1        -1              -1 to -1  0.002  fewer
+
       The delays include the time that keys were typed late: p50 0.00ms, max 0.00ms.
+      The candidate is slower.
+        type, quickly: completed p95, completed max, unanswered keys
 
       """
   })
@@ -88,6 +98,17 @@ test "the report says what spoiled a measurement" {
       The candidate was already showing the change for 1 key of "type, quickly". Check the plan.
       """)
     expect run_command("plan quits quits -n 1").stdout.contains("No key was typed.")
+  })
+}
+
+test "the exit code gives the verdict" {
+  with_tool(() => {
+    expect run_command("plan quick quick").exit_code == 0
+    expect run_command("plan slow quick").exit_code == 0
+    expect run_command("plan quick slow").exit_code == 1
+    expect run_command("plan quick slow --csv").exit_code == 1
+    expect run_command("plan quick slow -n 3").exit_code == 3
+    expect run_command("plan deaf deaf").exit_code == 3
   })
 }
 

@@ -4,8 +4,10 @@ import unicode
 import ./comparison { Both, Build }
 import ./ledger { KeyResult }
 import ./plan { Plan }
+import ./resample { Change }
 import ./summary { Percent, Quantity, percentile, tally }
 import ./trial { Trial }
+import ./verdict { Row, Verdict }
 
 table Column | percent: Percent {
   p50        | 50
@@ -14,23 +16,36 @@ table Column | percent: Percent {
   max        | 100
 }
 
-pub fn text(plan: Plan, trials: Both<List<Trial>>) -> Text {
+pub fn text(plan: Plan, trials: Both<List<Trial>>, rows: [Row], verdict: Verdict) -> Text {
+  timeout = plan.settings.timeout
   var report = ""
-  for action, name in plan.actions {
-    keys = Both {
-      baseline: summary.of_action(plan, trials.baseline, action).flat_map(keys => keys),
-      candidate: summary.of_action(plan, trials.candidate, action).flat_map(keys => keys),
-    }
-
-    report.add("== {printf.replace_control_chars(name)} ==\n")
-    report.add("{counts(keys)}\n{percentiles(keys, plan.settings.timeout)}\n")
+  for action in 0..plan.actions.size {
+    keys = trials.map(build => all_keys(plan, build, action))
+    report.add("== {action_name(plan, action)} ==\n{counts(keys)}\n{percentiles(keys, timeout)}\n")
+    report.add("{differences(rows.filter(row => row.action == action), timeout)}\n")
   }
 
   for build in Build.all {
     for note in notes(plan, trials.of(build)) { report.add("The {build.name} {note}\n") }
   }
 
-  report + lateness(trials)
+  report.add("{lateness(trials)}{verdict.text}\n")
+  for action in 0..plan.actions.size {
+    slower = rows.filter(row => row.action == action and row.is_slowdown())
+    if slower.is_empty() { continue }
+    labels = slower.map(row => row.measure.label)
+    report.add("  {action_name(plan, action)}: {labels.join(", ")}\n")
+  }
+
+  report
+}
+
+fn action_name(plan: Plan, action: Size) -> Text {
+  printf.replace_control_chars(plan.actions[action])
+}
+
+fn all_keys(plan: Plan, trials: [Trial], action: Size) -> List<KeyResult> {
+  summary.of_action(plan, trials, action).flat_map(keys => keys)
 }
 
 fn counts(keys: Both<List<KeyResult>>) -> Text {
@@ -61,6 +76,44 @@ fn percentiles(keys: Both<List<KeyResult>>, timeout: Duration) -> Text {
   unicode.format_table(rows, [:left, :left, :right, :right, :right, :right])
 }
 
+fn differences(rows: [Row], timeout: Duration) -> Text {
+  var cells: List<List<Text>> = [
+    ["median trial", "baseline", "candidate", "change", "95% interval", "p", "verdict"],
+  ]
+  for row in rows {
+    is_time = row.measure.is_time
+    cells.push([
+      row.measure.label,
+      amount(row.medians.baseline, is_time, timeout),
+      amount(row.medians.candidate, is_time, timeout),
+      row.change.map(change => signed(change.estimate, is_time)) else "-",
+      row.change.map(change => interval(change, is_time)) else "-",
+      if row.p_value < 0.001 { "<0.001" } else { row.p_value.to_fixed(3) },
+      judgment(row),
+    ])
+  }
+
+  unicode.format_table(cells, [:left, :right, :right, :right, :right, :right, :left])
+}
+
+fn judgment(row: Row) -> Str {
+  match row.difference {
+    :higher => if row.measure.is_time { "SLOWER" } else { "MORE" }
+    :lower => if row.measure.is_time { "faster" } else { "fewer" }
+    :noise => if row.is_unmeasured() { "can't tell" } else { "noise" }
+    :too_few_trials => "can't tell"
+  }
+}
+
+fn interval(change: Change, is_time: Bool) -> Text {
+  "{signed(change.low, is_time)} to {signed(change.high, is_time)}"
+}
+
+fn signed(number: Int, is_time: Bool) -> Text {
+  size = if is_time { milliseconds(number.abs()) } else { "{number.abs()}" }
+  if number < 0 { "-{size}" } else { "+{size}" }
+}
+
 // All that's known of an unanswered key's delay is that it's longer than the timeout.
 fn amount(value: Int?, is_time: Bool, timeout: Duration) -> Text {
   number = value else return ">{timeout}"
@@ -82,13 +135,13 @@ fn notes(plan: Plan, trials: [Trial]) -> List<Text> {
     found.push("had the terminal's echo on, so it was switched off before typing.")
   }
 
-  for action, name in plan.actions {
-    keys = summary.of_action(plan, trials, action).flat_map(keys => keys)
+  for action in 0..plan.actions.size {
+    keys = all_keys(plan, trials, action)
     count = keys.count(key => key.was_on_screen and key.outcome is not :answered(_))
     if count > 0 {
       found.push(
         "was already showing the change for {count.with_noun("key", "keys")} of "
-          + "\"{printf.replace_control_chars(name)}\". Check the plan."
+          + "\"{action_name(plan, action)}\". Check the plan."
       )
     }
   }
