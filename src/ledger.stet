@@ -33,6 +33,11 @@ pub type Ledger {
   waiting: List<Waiting> = [],
   progress: Size = 0,  // The build has moved past the keys before this one, finished or not.
 }
+  claim @results.size == @keys.size and @typed_count <= @keys.size
+  claim every key in @waiting {
+    key.index < @typed_count and @results[key.index].outcome is :unanswered
+  }
+  claim every index in @typed_count..@results.size { @results[index].outcome is :unanswered }
 
 pub fn Ledger.new(keys: [Key], timeout: Duration) -> Ledger {
   Ledger { keys, timeout, results: List.filled(keys.size, KeyResult {}) }
@@ -49,6 +54,7 @@ pub fn Ledger.deadline(self) -> Duration? {
 // Records that the next key has been typed, while this screen was showing.
 pub fn Ledger.note_typed(edit self, now: Duration, screen: Screen) {
   require @typed_count < @keys.size
+  claim every index, result_now in @results { result_now.outcome == (old @results)[index].outcome }
 
   index = @typed_count
   is_on_screen = @keys[index].change.is_on(screen)
@@ -58,9 +64,36 @@ pub fn Ledger.note_typed(edit self, now: Duration, screen: Screen) {
   @typed_count += 1
 }
 
+spec fn is_changed(before: [KeyResult], after: [KeyResult], index: Int) -> Bool {
+  0 <= index < min(before.size, after.size) and before[index].outcome != after[index].outcome
+}
+
+spec fn is_implied(before: [KeyResult], after: [KeyResult], keys: [Key], index: Int) -> Bool {
+  is_changed(before, after, index + 1) and index + 1 < keys.size and keys[index + 1].proves_previous
+}
+
 // Records that the build wrote `size` bytes. `screen` is what they left showing, or none if they
 // were only part of a synchronized update.
 pub fn Ledger.note_output(edit self, now: Duration, size: Size, screen: Screen?) {
+  claim every index in 0..@results.size {
+    if is_changed(old @results, @results, index) {
+      // A key's outcome is decided once, after it's typed, and timed from when it was due.
+      (old @results)[index].outcome is :unanswered
+        and index < @typed_count
+        and @results[index].outcome is :answered(delays) | :merged(delays)
+        and delays.completed == now - @keys[index].due
+        and delays.completed <= @timeout
+    }
+  }
+
+  // No key finishes without proof: its own change, or that of a key that finishes with it.
+  claim every index in 0..@results.size {
+    if is_changed(old @results, @results, index) {
+      screen is some(shown)
+        and (@keys[index].change.is_on(shown) or is_implied(old @results, @results, @keys, index))
+    }
+  }
+
   if @typed_count == 0 { return }
 
   @waiting.retain(key => now - @keys[key.index].due <= @timeout)
@@ -77,6 +110,8 @@ pub fn Ledger.note_output(edit self, now: Duration, size: Size, screen: Screen?)
 
 // Returns the waiting keys whose changes have just appeared, in order.
 fn Ledger.find_appeared(edit self, screen: Screen) -> List<Size> {
+  claim every index in result { index < @keys.size and @keys[index].change.is_on(screen) }
+
   var appeared = List<Size>()
   for edit key in @waiting {
     change = @keys[key.index].change
@@ -93,8 +128,21 @@ fn Ledger.find_appeared(edit self, screen: Screen) -> List<Size> {
 
 // Finishes the keys whose changes appeared, and the earlier keys that those prove too.
 fn Ledger.finish(edit self, proved: [Size], answered: Size, now: Duration) {
+  claim every index in 0..@results.size {
+    if is_changed(old @results, @results, index) {
+      proved.has(index) or is_implied(old @results, @results, @keys, index)
+    }
+  }
+
   var implied: Size? = none
   for edit key in reverse @waiting {
+    invariant if implied is some(index) { is_implied(old @results, @results, @keys, index) }
+    invariant every index in 0..@results.size {
+      if is_changed(old @results, @results, index) {
+        proved.has(index) or is_implied(old @results, @results, @keys, index)
+      }
+    }
+
     // The output so far was for an earlier key, so this one hasn't had a response yet.
     if key.index > answered { key.first_output = none }
     if not proved.has(key.index) and implied != key.index { continue }

@@ -1,11 +1,13 @@
 // keylag PLAN BASELINE CANDIDATE
 import cli
 import io
+import net
 import shlex
 import unix
 import ./comparison { Both, Build, BuildFailed, run_trials }
 import ./key_log
 import ./plan { Plan, PlanError }
+import ./pty
 import ./report
 import ./verdict
 
@@ -27,6 +29,9 @@ Options is cli.Cli {
   candidate as "CANDIDATE"
   trials as "-n --trials N"
 }
+
+// Only `send` writes to a build, and it proves that the echo is off.
+claim never uses Net.write except [pty.Pty.send]
 
 const exit_trouble: u8 = 2
 

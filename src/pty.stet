@@ -51,6 +51,12 @@ pub fn Pty.start(words: [Text], settings: Settings) -> Pty {
 
 // Never waits, so a build that has stopped reading can't hold up the schedule.
 pub fn Pty.send(edit self, bytes: [u8]) {
+  claim before Net.write_some(terminal, _) {
+    last Exec.modes(terminal) returned :ok(modes)
+      and not modes.has(:echo)
+      and not modes.has(:echonl)
+  }
+
   @unsent.extend(bytes)
   if @unsent.is_empty() { return }
 

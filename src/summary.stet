@@ -9,15 +9,48 @@ pub type Percent = Int where 1 <= it <= 100
 // none stands for an unanswered key, which ranks above every number.
 pub fn percentile(values: [Int?], percent: Percent) -> Int? {
   require not values.is_empty()
+  claim if result is some(found) {
+    100 * values.count(value => value is some(n) and n <= found) >= percent * values.size
+      and 100 * values.count(value => value is some(n) and n < found) < percent * values.size
+  }
+
+  // Unanswered keys can't be left out to make a build look faster.
+  claim (result is none) == (100 * values.count(value => value is not none) < percent * values.size)
 
   rank = (values.size * percent).ceil_div(100)
   known = values.filter_map(value => value).sorted()
+  proof known_counts(values, known.get(rank - 1) else 0)
+  proof sorted_counts(known, rank - 1)
   known.get(rank - 1)
+}
+
+proof fn known_counts(values: [Int?], limit: Int) {
+  claim values.filter_map(value => value).count(n => n <= limit)
+    == values.count(value => value is some(n) and n <= limit)
+  claim values.filter_map(value => value).count(n => n < limit)
+    == values.count(value => value is some(n) and n < limit)
+}
+
+proof fn sorted_counts(known: [Int], at: Int) {
+  require every i in 0..known.size {
+    every j in i..known.size { known[i] <= known[j] }
+  }
+
+  claim if 0 <= at < known.size {
+    known.count(n => n <= known[at]) > at and known.count(n => n < known[at]) <= at
+  }
+
+  if 0 <= at < known.size {
+    count_join(known[..at + 1], known[at + 1..], n => n <= known[at])
+    count_join(known[..at], known[at..], n => n < known[at])
+  }
 }
 
 pub data Tally { answered: Int, merged: Int, unanswered: Int }
 
 pub fn tally(results: [KeyResult]) -> Tally {
+  claim result.answered + result.merged + result.unanswered == results.size
+
   Tally {
     answered: results.count(result => result.outcome is :answered(_)),
     merged: results.count(result => result.outcome is :merged(_)),

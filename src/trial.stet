@@ -15,6 +15,8 @@ pub data NotReady { why: Text, screen: Text }
 type Session { pty: Pty, emulator: Emulator, screen: Screen }
 
 pub fn run(command: [Text], plan: Plan) -> Trial {
+  claim if succeeds { result.results.size == plan.keys.size }
+
   emulator = Emulator.new(plan.settings.columns, plan.settings.rows)
   var session = Session {
     pty: Pty.start(command, plan.settings),

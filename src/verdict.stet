@@ -84,6 +84,17 @@ pub table Verdict | exit_code: u8 | text: Str {
 }
 
 pub fn decide(rows: [Row], trials: Both<List<Trial>>) -> Verdict {
+  claim (result is :slower)
+    == rows.any(row => row.measure is not :bytes and row.difference is :higher)
+
+  // Missing evidence is never a pass.
+  claim if result.exit_code == 0 {
+    rows.all(row => row.difference is not :too_few_trials)
+      and rows.all(row => row.medians.baseline is not none or row.medians.candidate is not none)
+      and trials.baseline.all(trial => trial.early_end is none)
+      and trials.candidate.all(trial => trial.early_end is none)
+  }
+
   if rows.any(row => row.is_slowdown()) { return :slower }
   if ended_early(trials.baseline) or ended_early(trials.candidate) { return :ended_early }
   if rows.any(row => row.is_unmeasured()) { return :unmeasured }
