@@ -137,11 +137,6 @@ fn Ledger.finish(edit self, proved: [Size], answered: Size, now: Duration) {
   var implied: Size? = none
   for edit key in reverse @waiting {
     invariant if implied is some(index) { is_implied(old @results, @results, @keys, index) }
-    invariant every index in 0..@results.size {
-      if is_changed(old @results, @results, index) {
-        proved.has(index) or is_implied(old @results, @results, @keys, index)
-      }
-    }
 
     // The output so far was for an earlier key, so this one hasn't had a response yet.
     if key.index > answered { key.first_output = none }

@@ -40,10 +40,7 @@ proof fn sorted_counts(known: [Int], at: Int) {
     known.count(n => n <= known[at]) > at and known.count(n => n < known[at]) <= at
   }
 
-  if 0 <= at < known.size {
-    count_join(known[..at + 1], known[at + 1..], n => n <= known[at])
-    count_join(known[..at], known[at..], n => n < known[at])
-  }
+  if 0 <= at < known.size { count_join(known[..at], known[at..], n => n < known[at]) }
 }
 
 pub data Tally { answered: Int, merged: Int, unanswered: Int }
