@@ -1,0 +1,39 @@
+#!/bin/sh
+# Takes the built program from a plan to its verdict, on real builds and on a very large plan.
+set -eu
+
+toy="python3 '$(dirname "$0")/toy_editor.py'"
+
+# Runs the program, saves its report in the file out, and checks its exit code.
+expect_exit() {
+  expected=$1
+  shift
+  code=0
+  "$PROGRAM" "$@" > out || code=$?
+  [ "$code" = "$expected" ] || { echo "expected exit code $expected, got $code"; cat out; exit 1; }
+}
+
+expect_line() { grep -qE -- "$1" out || { echo "no line matches '$1'"; tail -40 out; exit 1; }; }
+
+cat > plan <<'END'
+pause 50ms
+timeout 20s
+startup 60s
+ready
+  shows ">"
+action typing
+  type abc
+  cursor after {typed}
+END
+expect_exit 1 plan "$toy" "$toy --delay 0.15"
+expect_line '^completed p50 .* SLOWER$'
+expect_line '^The candidate is slower'
+
+# 200 actions of 500 keys each, on a large screen, for builds that answer none of them.
+printf 'size 400 120\nevery 20us\npause 1ms\ntimeout 50ms\nstartup 60s\nready\nshows ">"\n' > plan
+for number in $(seq 200); do
+  printf 'action a%s\npress j 500 times\nshows "line {1,2..}"\n' "$number"
+done >> plan
+expect_exit 3 plan "$toy --mute --batch" "$toy --mute --batch" --trials 2
+[ "$(grep -cE '^(baseline|candidate) +1000 +0 +0 +1000$' out)" = 400 ]
+expect_line 'both builds left keys unanswered'
