@@ -32,7 +32,7 @@ pub data Row {
   action: Size,
   measure: Measure,
   medians: Both<Int?>,  // Over the trials.
-  change: Change?,      // Unknown if any trial's value is.
+  change: Change?,      // None if a trial's value is unknown, or there are too few trials.
   difference: Difference,
   p_value: F64,
 }
@@ -57,11 +57,12 @@ pub fn compare(plan: Plan, trials: Both<List<Trial>>) -> List<Row> {
   var rows = List<Row>()
   for index, (action, measure, values) in series {
     is_known = not values.baseline.has(none) and not values.candidate.has(none)
+    has_enough_trials = findings[index].difference is not :too_few_trials
     rows.push(Row {
       action,
       measure,
       medians: values.map(build => percentile(build, 50)),
-      change: if is_known { estimate_change(ranked[index]) } else { none },
+      change: if is_known and has_enough_trials { estimate_change(ranked[index]) } else { none },
       difference: findings[index].difference,
       p_value: findings[index].p_value,
     })

@@ -78,3 +78,8 @@ test "missing evidence isn't a pass" {
   crashed[2].early_end = "signal 11"
   expect judged(steady(), crashed).0 == :ended_early
 }
+
+test "a single trial gets no interval, which would look exact" {
+  rows = compare(parse(two_actions), Both { baseline: steady(1), candidate: steady(1) })
+  expect rows.all(row => row.change is none)
+}
