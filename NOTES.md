@@ -16,3 +16,21 @@
 5. Dropping slow keys can't make a build look faster: an unanswered key ranks as slower than any
    other.
 6. Noise isn't called a slowdown, and too little data isn't called a pass.
+
+## Other rules
+- A redraw is all the output that one wake-up finds, up to 64 KB, or one synchronized update. A
+  change that comes and goes within it was never visible, and doesn't count.
+- When several waiting keys expect the same change, one appearance proves only the oldest.
+- Each byte after the first key is charged to one key: the one that it answers, or else the oldest
+  that's still waiting and hasn't been overtaken, or else the last one typed. So a clock or a spinner
+  adds to the bytes, and can be a first response.
+- Actions that share a name are reported as one.
+- Any real slowdown fails the comparison, however small. More unanswered keys are a slowdown, and
+  more bytes aren't.
+- The tool can't tell if a build ended before its keys were done, if both builds leave keys of the
+  same action unanswered in their median trial, or if even a clean split of the trials could be
+  chance. A real slowdown elsewhere still exits with 1.
+- A build that never gets ready ends the run with 2, and its screen is shown.
+- A build gets `TERM=xterm-256color` and no `COLUMNS` or `LINES`, and its terminal queries are
+  answered. After a trial it gets SIGHUP, and within a second it's killed with all that it started.
+- The same measurements always get the same verdict.
