@@ -22,8 +22,8 @@
   change that comes and goes within it was never visible, and doesn't count.
 - When several waiting keys expect the same change, one appearance proves only the oldest.
 - Each byte after the first key is charged to one key: the one that it answers, or else the oldest
-  that's still waiting and hasn't been overtaken, or else the last one typed. So a clock or a spinner
-  adds to the bytes, and can be a first response.
+  that's still waiting and hasn't been overtaken, or else the last one typed. So a clock or a
+  spinner adds to the bytes, and can be a first response.
 - Actions that share a name are reported as one.
 - Any real slowdown fails the comparison, however small. More unanswered keys are a slowdown, and
   more bytes aren't.
