@@ -101,3 +101,61 @@ test "a build that never gets ready is an error, which has its screen" {
     screen: "no file",
   }
 }
+
+const down_only = """
+  ready
+    shows "line 1"
+  action down
+    press j 3 times
+    shows "line \{2,3..}"
+  """
+
+// Its keys are due at 300, 350, 400, 700 and 750 ms.
+const down_and_up = """
+  every 50ms
+  timeout 500ms
+  {down_only}
+  action up
+    press k 2 times
+    shows "line \{3,2..}"
+  """
+
+fn show_line(number: Int) -> ScriptStep { :stdout("\rline {number}") }
+
+// A build that takes this many milliseconds over each of the keys j, j, j, k and k.
+fn moving(costs: [Int]) -> List<ScriptStep> {
+  var steps: List<ScriptStep> = [show_line(1)]
+  for index, cost in costs {
+    (key, line) = [("j", 2), ("j", 3), ("j", 4), ("k", 3), ("k", 2)][index]
+    steps += [:read_until(key), :sleep(cost * 1ms), show_line(line)]
+  }
+
+  steps + [:sleep(1h)]
+}
+
+fn answered(delays: [Int]) -> List<Outcome> { delays.map(ms => Outcome.answered(after(ms))) }
+
+fn unanswered(count: Size) -> List<Outcome> { List.filled(count, Outcome.unanswered) }
+
+test "the redraws of keys that ran out of time don't finish later keys" {
+  expect try_build(moving([620, 30, 30, 100, 100]), down_and_up).outcomes()
+    == unanswered(3) + answered([380, 430])
+}
+
+test "a change that comes after its timeout isn't the next key's response, or its bytes" {
+  trial = try_build(moving([1050, 20, 20]), "every 100ms\npause 100ms\ntimeout 1s\n{down_only}")
+  expect trial.outcomes() == unanswered(1) + answered([970, 890])
+  expect trial.results.map(result => result.bytes) == [7, 7, 7]
+}
+
+test "keys that the build has been seen to pass don't take a later key's redraw" {
+  steps: List<ScriptStep> = [show_line(1), :sleep(950ms), show_line(4)]
+    + [:sleep(50ms), show_line(3), :sleep(50ms), show_line(2), :sleep(1h)]
+  expect try_build(steps, down_and_up).outcomes() == unanswered(3) + answered([300, 300])
+}
+
+test "a build that exits after its last key has run out of time didn't end early" {
+  steps: List<ScriptStep> = [show_line(1), :sleep(1900ms), :stdout("\rbye   ")]
+  trial = try_build(steps, "pause 1s\ntimeout 100ms\n{down_only}")
+  expect trial.outcomes() == unanswered(3) and trial.early_end is none
+}
