@@ -1,4 +1,5 @@
 import ./change { Change }
+import ./plan { parse }
 
 // A key that's due at this many milliseconds, and is proved by this text.
 fn key(due: Int, text: Str, proves_previous: Bool = false) -> Key {
@@ -136,4 +137,49 @@ test "matches a model of a busy editor" (costs: List<(u8, Bool)>) {
     == expected.map(outcome => outcome is :merged(_))
   expect results.sum(result => result.bytes)
     == events.sum(event => if event is :drawn(_, text) { text.size } else { 0 })
+}
+
+// An action that moves a line at a time. For each key, it has the work that the editor does.
+data Move { is_down: Bool, work: List<u8> } where 1 <= work.size <= 4
+
+// Returns the keys of a plan that makes these moves from line 0, and the line after each key.
+fn walk(moves: [Move]) -> (List<Key>, List<Int>) {
+  var plan = "every 50ms\nready\nshows line\n", lines = List<Int>(), line = 0
+  for move in moves {
+    step = if move.is_down { 1 } else { -1 }
+    plan.add("action move\npress x {move.work.size} times\n")
+    plan.add("shows 'line \{{line + step},{line + 2 * step}..}'\n")
+    for _ in move.work {
+      line += step
+      lines.push(line)
+    }
+  }
+
+  (parse(plan).keys, lines)
+}
+
+// The editor takes up to two seconds over a key, so keys run out of time. It writes something as it
+// starts on each, and then shows the line that it has moved to.
+test "each key gets its true delays, however the plan wanders" (first: Move, rest: List<Move>) {
+  moves = [first] + rest
+  (keys, lines) = walk(moves)
+  var timeline: List<(Int, Event)> = [(0, :drawn(0, "line 0"))], expected = List<Outcome>()
+  var free_at = 0, shown = "line 0"
+  for index, work in moves.flat_map(move => move.work) {
+    due = keys[index].due.ms()
+    started = max(free_at, due) + 1
+    free_at = started + 1 + 8 * Int(work)
+    timeline += [(due, :typed(due)), (started, :drawn(started, shown))]
+    shown = "line {lines[index]}"
+    timeline.push((free_at, :drawn(free_at, shown)))
+    expected.push(
+      if free_at - due > 1000 {
+        :unanswered
+      } else {
+        :answered(delays(started - due, free_at - due))
+      }
+    )
+  }
+
+  expect outcomes(keys, timeline.sorted_by(entry => entry.0).map(entry => entry.1)) == expected
 }
