@@ -21,9 +21,11 @@
 - A redraw is all the output that one wake-up finds, up to 64 KB, or one synchronized update. A
   change that comes and goes within it was never visible, and doesn't count.
 - When several waiting keys expect the same change, one appearance proves only the oldest.
-- Each byte after the first key is charged to one key: the one that it answers, or else the oldest
-  that's still waiting and hasn't been overtaken, or else the last one typed. So a clock or a
-  spinner adds to the bytes, and can be a first response.
+- A key that has run out of time stays unanswered, but its redraw still counts for it, until the
+  build is seen to pass it. After that, its change is like any other output.
+- Each byte after the first key is charged to one key: the last that its redraw counts for, or else
+  the oldest that can still finish and hasn't been overtaken, or else the last one typed. So a clock
+  or a spinner adds to the bytes, and can be a first response.
 - Actions that share a name are reported as one.
 - Any real slowdown fails the comparison, however small. More unanswered keys are a slowdown, and
   more bytes aren't.

@@ -22,8 +22,13 @@ pub data KeyResult {
   was_on_screen: Bool = false,  // Whether its change was on the screen before it was typed.
 }
 
-// A key that has been typed, and may still finish in time.
-data Waiting { index: Size, is_on_screen: Bool, first_output: Duration? = none }
+// A key that has been typed, and whose redraw may still come.
+data Waiting {
+  index: Size,
+  is_on_screen: Bool,
+  first_output: Duration? = none,
+  is_overdue: Bool = false,  // It has run out of time, so its redraw counts but can't finish it.
+}
 
 pub type Ledger {
   keys: [Key],
@@ -45,9 +50,10 @@ pub fn Ledger.new(keys: [Key], timeout: Duration) -> Ledger {
 
 pub fn Ledger.next_key(self) -> read Key? { @keys.get(@typed_count) }
 
-// Returns when the last key that's still waiting runs out of time.
+// Returns when the last key that can still finish runs out of time.
 pub fn Ledger.deadline(self) -> Duration? {
   newest = try @waiting.last()
+  if newest.is_overdue { return none }
   @keys[newest.index].due + @timeout
 }
 
@@ -96,9 +102,12 @@ pub fn Ledger.note_output(edit self, now: Duration, size: Size, screen: Screen?)
 
   if @typed_count == 0 { return }
 
-  @waiting.retain(key => now - @keys[key.index].due <= @timeout)
-  for edit key in @waiting { key.first_output = key.first_output else now }
+  for edit key in @waiting {
+    key.first_output = key.first_output else now
+    key.is_overdue = now - @keys[key.index].due > @timeout
+  }
 
+  @waiting.retain(key => not key.is_overdue or key.index >= @progress)
   proved = if screen is some(shown) { @find_appeared(shown) } else { [] }
   if proved.last() is some(answered) {
     @finish(proved, answered, now)
@@ -140,6 +149,7 @@ fn Ledger.finish(edit self, proved: [Size], answered: Size, now: Duration) {
 
     // The output so far was for an earlier key, so this one hasn't had a response yet.
     if key.index > answered { key.first_output = none }
+    if key.is_overdue { continue }
     if not proved.has(key.index) and implied != key.index { continue }
 
     due = @keys[key.index].due
@@ -158,8 +168,9 @@ fn Ledger.finish(edit self, proved: [Size], answered: Size, now: Duration) {
   @progress = max(@progress, answered + 1)
 }
 
-// Output that finishes no key is for the oldest key that the build hasn't reached the end of. If
-// there's none, it's the tail of the last key's redraw.
+// Output that counts for no key is for the oldest key that can still finish, and that the build
+// hasn't reached the end of. If there's none, it's the tail of the last key's redraw.
 fn Ledger.key_being_drawn(self) -> Int {
-  @waiting.first_where(key => key.index >= @progress)?.index else (@typed_count - 1)
+  drawn = @waiting.first_where(key => key.index >= @progress and not key.is_overdue)
+  drawn?.index else (@typed_count - 1)
 }
