@@ -159,3 +159,91 @@ test "a build that exits after its last key has run out of time didn't end early
   trial = try_build(steps, "pause 1s\ntimeout 100ms\n{down_only}")
   expect trial.outcomes() == unanswered(3) and trial.early_end is none
 }
+
+// Its keys are due from 300 to 500 ms, and from 800 to 950 ms.
+const type_and_erase = """
+  every 50ms
+  ready
+    shows ">"
+  action typing
+    type "abcde"
+    cursor after \{typed}
+  action erase
+    press backspace 4 times
+    cursor at 1 \{7,6..}
+  """
+
+// A build that takes this many milliseconds over the first key of that plan, and over each other.
+fn editing(first: Int, others: Int) -> List<ScriptStep> {
+  var steps: List<ScriptStep> = [:stdout(" ")] + answer("a", first * 1ms)
+  for letter in ["b", "c", "d", "e"] { steps += answer(letter, others * 1ms) }
+  for _ in 0..4 {
+    steps += [:read_until("\u{7f}"), :sleep(others * 1ms), :stdout("\u{8} \u{8}")]
+  }
+
+  steps + [:sleep(1h)]
+}
+
+test "the redraws for typing don't finish the backspaces that wait behind them" {
+  expect try_build(editing(200, 200), type_and_erase).outcomes()
+    == answered([200, 350, 500, 650, 800, 700, 850, 1000, 1150])
+}
+
+test "one long stall shows in every backspace, whatever their action proves or is called" {
+  plan = each(
+    type_and_erase,
+    type_and_erase + "\nproves previous",
+    type_and_erase.replace("erase", "typing"),
+  )
+  expect try_build(editing(900, 20), plan).outcomes()
+    == answered([900, 870, 840, 810, 780, 500, 470, 440, 410])
+}
+
+test "a quick build answers every key of a plan that comes back to a screen" {
+  expect try_build(editing(5, 5), type_and_erase).outcomes() == answered(List.filled(9, 5))
+}
+
+test "a redraw that could be for an earlier key is counted for that key alone" {
+  steps: List<ScriptStep> = [show_line(1), :sleep(780ms), show_line(2), :sleep(1h)]
+  expect try_build(steps, down_and_up).outcomes() == answered([480]) + unanswered(4)
+}
+
+// Returns a plan that opens a line, takes these actions and then types.
+fn insert_after(actions: Str) -> Text {
+  """
+    every 50ms
+    ready
+      shows ">"
+    action open
+      press O
+      shows INSERT
+    {actions}
+    action typing
+      type abc
+      cursor after \{typed}
+    """
+}
+
+test "a redraw that shows the end of one action can finish the next too" {
+  trial = try_build([:sleep(900ms), :stdout("INSERT abc"), :sleep(1h)], insert_after(""))
+  expect trial.outcomes()
+    == [:merged(after(600)), :merged(after(300)), :merged(after(250)), :answered(after(200))]
+}
+
+test "to finish a later action, a redraw has to show the end of each one between" {
+  plan = insert_after("action save\npress ctrl+s\nshows saved")
+  expect try_build([:sleep(1200ms), :stdout("INSERT abc"), :sleep(1h)], plan).outcomes()
+    == answered([900]) + unanswered(4)
+  expect try_build([:sleep(1200ms), :stdout("INSERT saved abc"), :sleep(1h)], plan).outcomes()
+    == [900, 600, 300, 250].map(ms => Outcome.merged(after(ms))) + answered([200])
+}
+
+test "a key whose change was there already still keeps its redraw from later actions" {
+  plan = type_and_erase.replace(`cursor after {typed}`, `shows {typed}`)
+  title: List<ScriptStep> = [:stdout("\r\nabout\u{1b}[1;2H")]
+  expect try_build(title + editing(900, 20), plan).outcomes()
+    == [
+      Outcome.merged(Delays { first_response: 900ms, completed: 940ms }),
+      Outcome.merged(Delays { first_response: 870ms, completed: 890ms }),
+    ] + answered([840, 810, 780, 500, 470, 440, 410])
+}

@@ -47,6 +47,18 @@ def test_a_stall_shows_in_every_key_behind_it():
     assert column(batched, "outcome")[1:] == ["merged", "merged", "merged", "answered"], batched
 
 
+def test_a_stall_shows_in_keys_that_come_back_to_an_earlier_screen():
+    plan = TYPING.format(timeout="20s") + """
+    action erase
+      press backspace 4 times
+      cursor at 1 {7,6..}
+    """
+    for rows in measure(plan, f"{TOY} --delay 0.2", f"{TOY} --delay 0.3"):
+        for index, row in enumerate(rows):
+            finished = int(row["due_us"]) + int(row["completed_us"])
+            assert finished >= 300_000 + (index + 1) * 200_000, rows
+
+
 def test_echo_is_never_a_response():
     cooked, raw = measure(
         "start with echo" + TYPING.format(timeout="500ms"),

@@ -38,4 +38,4 @@ while keys := os.read(0, 4096 if options.batch else 1):
     if options.echo:
         switch_echo_on()
     if not options.mute:
-        draw(b"\x1b[0m" * (options.padding // 4) + keys)
+        draw(b"\x1b[0m" * (options.padding // 4) + keys.replace(b"\x7f", b"\b \b"))
