@@ -78,6 +78,12 @@ spec fn is_implied(before: [KeyResult], after: [KeyResult], keys: [Key], index: 
   is_changed(before, after, index + 1) and index + 1 < keys.size and keys[index + 1].proves_previous
 }
 
+spec fn shows_ends(keys: [Key], from: Int, to: Int, screen: Screen) -> Bool {
+  every index, key in keys {
+    if from <= index < to and key.ends_action { key.change.is_on(screen) }
+  }
+}
+
 // Records that the build wrote `size` bytes. `screen` is what they left showing, or none if they
 // were only part of a synchronized update.
 pub fn Ledger.note_output(edit self, now: Duration, size: Size, screen: Screen?) {
@@ -97,6 +103,16 @@ pub fn Ledger.note_output(edit self, now: Duration, size: Size, screen: Screen?)
     if is_changed(old @results, @results, index) {
       screen is some(shown)
         and (@keys[index].change.is_on(shown) or is_implied(old @results, @results, @keys, index))
+    }
+  }
+
+  // A redraw that may be for a key which the build hadn't been seen to reach finishes no key of a
+  // later action, unless it also shows the end of each action on the way.
+  claim every index in 0..@results.size {
+    if is_changed(old @results, @results, index) and screen is some(shown) {
+      every earlier in old @progress..index {
+        if @keys[earlier].change.is_on(shown) { shows_ends(@keys, earlier, index, shown) }
+      }
     }
   }
 

@@ -1,10 +1,10 @@
 import ./change { Change }
 import ./plan { parse }
 
-// A key that's due at this many milliseconds, and is proved by this text.
+// A key that's due at this many milliseconds, and is proved by this text. It ends its action.
 fn key(due: Int, text: Str, proves_previous: Bool = false) -> Key {
   change = Change { conditions: [:shows(text, none)] }
-  Key { action: 0, strokes: [], due: due * 1ms, change, proves_previous }
+  Key { action: 0, strokes: [], due: due * 1ms, change, proves_previous, ends_action: true }
 }
 
 // Each happens at a number of milliseconds. A redraw takes a byte for each character on the screen.
@@ -27,6 +27,10 @@ fn play(keys: [Key], events: [Event]) -> List<KeyResult> {
 
 fn outcomes(keys: [Key], events: [Event]) -> List<Outcome> {
   play(keys, events).map(result => result.outcome)
+}
+
+fn in_order(timeline: [(Int, Event)]) -> List<Event> {
+  timeline.sorted_by(entry => entry.0).map(entry => entry.1)
 }
 
 fn delays(first: Int, completed: Int) -> Delays {
@@ -129,7 +133,7 @@ test "matches a model of a busy editor" (costs: List<(u8, Bool)>) {
   }
 
   keys = List.filled_by(costs.size, index => key(index * 100, "{index}", index > 0))
-  events = timeline.sorted_by(entry => entry.0).map(entry => entry.1)
+  events = in_order(timeline)
   results = play(keys, events)
   expect results.map(result => result.outcome.delays()?.completed)
     == expected.map(outcome => outcome.delays()?.completed)
@@ -139,8 +143,10 @@ test "matches a model of a busy editor" (costs: List<(u8, Bool)>) {
     == events.sum(event => if event is :drawn(_, text) { text.size } else { 0 })
 }
 
-// An action that moves a line at a time. For each key, it has the work that the editor does.
-data Move { is_down: Bool, work: List<u8> } where 1 <= work.size <= 4
+// An action that moves a line at a time. For each key, it has the work that the editor does. Two
+// actions can describe the same screen in different words, as only one of them may name the row.
+data Move { is_down: Bool, names_row: Bool, proves_previous: Bool, work: List<u8> }
+  where 1 <= work.size <= 4
 
 // Returns the keys of a plan that makes these moves from line 0, and the line after each key.
 fn walk(moves: [Move]) -> (List<Key>, List<Int>) {
@@ -148,6 +154,8 @@ fn walk(moves: [Move]) -> (List<Key>, List<Int>) {
   for move in moves {
     step = if move.is_down { 1 } else { -1 }
     plan.add("action move\npress x {move.work.size} times\n")
+    if move.proves_previous and not lines.is_empty() { plan.add("proves previous\n") }
+    if move.names_row { plan.add("row 1 ") }
     plan.add("shows 'line \{{line + step},{line + 2 * step}..}'\n")
     for _ in move.work {
       line += step
@@ -181,5 +189,25 @@ test "each key gets its true delays, however the plan wanders" (first: Move, res
     )
   }
 
-  expect outcomes(keys, timeline.sorted_by(entry => entry.0).map(entry => entry.1)) == expected
+  expect outcomes(keys, in_order(timeline)) == expected
+}
+
+// This editor skips the redraws for the keys whose work is odd, which may leave keys unanswered.
+test "no key finishes before the editor has handled it" (first: Move, rest: List<Move>) {
+  moves = [first] + rest
+  (keys, lines) = walk(moves)
+  var timeline: List<(Int, Event)> = [(0, :drawn(0, "line 0"))], handled = List<Int>()
+  for index, work in moves.flat_map(move => move.work) {
+    due = keys[index].due.ms()
+    at = max(handled.last() else 0, due) + 1 + 2 * Int(work)
+    handled.push(at)
+    timeline.push((due, :typed(due)))
+    if work % 2 == 0 { timeline.push((at, :drawn(at, "line {lines[index]}"))) }
+  }
+
+  for index, outcome in outcomes(keys, in_order(timeline)) {
+    if outcome.delays() is some(delays) {
+      expect keys[index].due + delays.completed >= handled[index] * 1ms
+    }
+  }
 }

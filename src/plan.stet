@@ -29,6 +29,7 @@ pub data Key {
   due: Duration,             // Counted from when the build is ready.
   change: Change,
   proves_previous: Bool,  // Its change can only appear once the key before it has taken effect.
+  ends_action: Bool,      // It's the last under its `action` line, even if the next has that name.
 }
 
 pub data PlanError { line: Int?, message: Text }
@@ -110,9 +111,17 @@ fn Plan.add_action(edit self, section: Section) {
       fail section.head.error(`each key needs a change of its own, so use {typed} or {1,2..}`)
     }
 
-    proves_previous = index > 0 or continues
-    @keys.push(Key { action, strokes: press.strokes, due: @length, change, proves_previous })
-    @length += if index + 1 < presses.size { timing.every } else { timing.pause }
+    ends_action = index + 1 == presses.size
+    @keys.push(Key {
+      action,
+      strokes: press.strokes,
+      due: @length,
+      change,
+      proves_previous: index > 0 or continues,
+      ends_action,
+    })
+
+    @length += if ends_action { timing.pause } else { timing.every }
   }
 }
 

@@ -39,6 +39,7 @@ test "each key gets its own change" {
   expect plan.keys[4].change.conditions
     == [:shows("line 57", 1), :cursor_at(Position { row: 1, column: 1 })]
   expect plan.keys.map(key => key.proves_previous) == [false, true, true, false, true, true]
+  expect plan.keys.map(key => key.ends_action) == [false, false, true, false, true, true]
 }
 
 test "a chord is one key, and actions that share a name are one action" {
