@@ -124,13 +124,40 @@ pub fn Ledger.note_output(edit self, now: Duration, size: Size, screen: Screen?)
   }
 
   @waiting.retain(key => not key.is_overdue or key.index >= @progress)
-  proved = if screen is some(shown) { @find_appeared(shown) } else { [] }
-  if proved.last() is some(answered) {
-    @finish(proved, answered, now)
-    @results[answered].bytes += size
+  appeared = if screen is some(shown) { @find_appeared(shown) } else { [] }
+  if screen is some(shown) and appeared.last() is some(newest) {
+    (oldest, furthest) = keys_in_reach(@keys, @progress, newest, shown)
+    proved = appeared.filter(index => index <= furthest)
+
+    // If none is left, the oldest key's change was on the screen already, so it can't finish yet.
+    counted = proved.last() else oldest
+    @finish(proved, counted, now)
+    @results[counted].bytes += size
   } else {
     @results[@key_being_drawn()].bytes += size
   }
+}
+
+// Returns the first and last keys that a redraw can count for, among those from `next` to `newest`.
+// A plan may come back to a screen, so the first is the oldest whose change it shows. From there it
+// only reaches into the next action if it also shows how the one before ends.
+fn keys_in_reach(keys: [Key], next: Size, newest: Size, screen: Screen) -> (Size, Size) {
+  require newest < keys.size
+  claim every earlier in next..result.1 {
+    if keys[earlier].change.is_on(screen) { shows_ends(keys, earlier, result.1, screen) }
+  }
+
+  oldest = find_key(keys, next, newest, key => key.change.is_on(screen))
+  (oldest, find_key(keys, oldest, newest, key => key.ends_action and not key.change.is_on(screen)))
+}
+
+// Returns the first key in from..to that passes the test, or else `to`.
+fn find_key(keys: [Key], from: Size, to: Size, is_wanted: fn(Key) -> Bool) -> Size {
+  for index in from..to {
+    if is_wanted(keys[index]) { return index }
+  }
+
+  to
 }
 
 // Returns the waiting keys whose changes have just appeared, in order.
@@ -152,26 +179,28 @@ fn Ledger.find_appeared(edit self, screen: Screen) -> List<Size> {
 }
 
 // Finishes the keys whose changes appeared, and the earlier keys that those prove too.
-fn Ledger.finish(edit self, proved: [Size], answered: Size, now: Duration) {
+fn Ledger.finish(edit self, proved: [Size], counted: Size, now: Duration) {
+  require proved.all(index => index <= counted)
   claim every index in 0..@results.size {
     if is_changed(old @results, @results, index) {
-      proved.has(index) or is_implied(old @results, @results, @keys, index)
+      index <= counted and (proved.has(index) or is_implied(old @results, @results, @keys, index))
     }
   }
 
   var implied: Size? = none
   for edit key in reverse @waiting {
     invariant if implied is some(index) { is_implied(old @results, @results, @keys, index) }
+    invariant if implied is some(index) { index <= counted }
 
     // The output so far was for an earlier key, so this one hasn't had a response yet.
-    if key.index > answered { key.first_output = none }
+    if key.index > counted { key.first_output = none }
     if key.is_overdue { continue }
     if not proved.has(key.index) and implied != key.index { continue }
 
     due = @keys[key.index].due
     first_output = key.first_output else panic("every waiting key has seen this output")
     delays = Delays { first_response: first_output - due, completed: now - due }
-    @results[key.index].outcome = if key.index == answered {
+    @results[key.index].outcome = if key.index == counted {
       :answered(delays)
     } else {
       :merged(delays)
@@ -181,7 +210,7 @@ fn Ledger.finish(edit self, proved: [Size], answered: Size, now: Duration) {
   }
 
   @waiting.retain(key => @results[key.index].outcome is :unanswered)
-  @progress = max(@progress, answered + 1)
+  @progress = max(@progress, counted + 1)
 }
 
 // Output that counts for no key is for the oldest key that can still finish, and that the build
