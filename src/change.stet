@@ -15,6 +15,14 @@ pub fn Change.is_on(self, screen: Screen) -> Bool {
   @conditions.all(condition => condition.holds(screen))
 }
 
+// Returns the texts that have to be somewhere on the screen, which may wrap from row to row.
+pub fn Change.needed_texts(self) -> List<Text> {
+  @conditions.filter_map(condition => match condition {
+    :shows(text, _) | :cursor_after(text) => text
+    :hides(_, _) | :cursor_at(_) => none
+  })
+}
+
 fn Condition.holds(self, screen: Screen) -> Bool {
   match self {
     :shows(text, row) => is_shown(screen, text, row)

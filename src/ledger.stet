@@ -1,4 +1,6 @@
 // Decides what became of each key. Times are counted from when the build was ready.
+import ./change { Change }
+import ./overdue { Overdue }
 import ./plan { Key }
 import ./screen { Screen }
 
@@ -22,13 +24,8 @@ pub data KeyResult {
   was_on_screen: Bool = false,  // Whether its change was on the screen before it was typed.
 }
 
-// A key that has been typed, and whose redraw may still come.
-data Waiting {
-  index: Size,
-  is_on_screen: Bool,
-  first_output: Duration? = none,
-  is_overdue: Bool = false,  // It has run out of time, so its redraw counts but can't finish it.
-}
+// A key that has been typed, and may still finish in time.
+data Waiting { index: Size, is_on_screen: Bool, first_output: Duration? = none }
 
 pub type Ledger {
   keys: [Key],
@@ -36,6 +33,7 @@ pub type Ledger {
   pub readonly results: List<KeyResult>,
   typed_count: Size = 0,
   waiting: List<Waiting> = [],
+  overdue: Overdue = Overdue.new(),  // A redraw can still count for these, but can't finish them.
   progress: Size = 0,  // The build has moved past the keys before this one, finished or not.
 }
   claim @results.size == @keys.size and @typed_count <= @keys.size
@@ -50,10 +48,9 @@ pub fn Ledger.new(keys: [Key], timeout: Duration) -> Ledger {
 
 pub fn Ledger.next_key(self) -> read Key? { @keys.get(@typed_count) }
 
-// Returns when the last key that can still finish runs out of time.
+// Returns when the last key that's still waiting runs out of time.
 pub fn Ledger.deadline(self) -> Duration? {
   newest = try @waiting.last()
-  if newest.is_overdue { return none }
   @keys[newest.index].due + @timeout
 }
 
@@ -118,12 +115,15 @@ pub fn Ledger.note_output(edit self, now: Duration, size: Size, screen: Screen?)
 
   if @typed_count == 0 { return }
 
-  for edit key in @waiting {
-    key.first_output = key.first_output else now
-    key.is_overdue = now - @keys[key.index].due > @timeout
+  for key in @waiting {
+    if now - @keys[key.index].due <= @timeout { break }
+    @overdue.add(key.index, @keys[key.index].change, key.is_on_screen)
   }
 
-  @waiting.retain(key => not key.is_overdue or key.index >= @progress)
+  @overdue.forget_before(@progress)
+  @waiting.retain(key => now - @keys[key.index].due <= @timeout)
+  for edit key in @waiting { key.first_output = key.first_output else now }
+
   appeared = if screen is some(shown) { @find_appeared(shown) } else { [] }
   if screen is some(shown) and appeared.last() is some(newest) {
     (oldest, furthest) = keys_in_reach(@keys, @progress, newest, shown)
@@ -160,22 +160,24 @@ fn find_key(keys: [Key], from: Size, to: Size, is_wanted: fn(Key) -> Bool) -> Si
   to
 }
 
-// Returns the waiting keys whose changes have just appeared, in order.
+// Returns the overdue and waiting keys whose changes have just appeared, in order.
 fn Ledger.find_appeared(edit self, screen: Screen) -> List<Size> {
   claim every index in result { index < @keys.size and @keys[index].change.is_on(screen) }
 
-  var appeared = List<Size>()
+  var appeared = @overdue.find_appeared(@keys, screen)
   for edit key in @waiting {
-    change = @keys[key.index].change
-    is_on_screen = change.is_on(screen)
-
-    // A menu that opens once proves only the oldest of the keys that were to open it.
-    is_taken = appeared.any(earlier => @keys[earlier].change == change)
-    if is_on_screen and not key.is_on_screen and not is_taken { appeared.push(key.index) }
+    is_on_screen = @keys[key.index].change.is_on(screen)
+    if is_on_screen and not key.is_on_screen { appeared.push(key.index) }
     key.is_on_screen = is_on_screen
   }
 
-  appeared
+  // A menu that opens once proves only the oldest of the keys that were to open it.
+  var oldest = List<Size>(), taken = Set<Change>()
+  for index in appeared {
+    if taken.add(@keys[index].change) { oldest.push(index) }
+  }
+
+  oldest
 }
 
 // Finishes the keys whose changes appeared, and the earlier keys that those prove too.
@@ -194,7 +196,6 @@ fn Ledger.finish(edit self, proved: [Size], counted: Size, now: Duration) {
 
     // The output so far was for an earlier key, so this one hasn't had a response yet.
     if key.index > counted { key.first_output = none }
-    if key.is_overdue { continue }
     if not proved.has(key.index) and implied != key.index { continue }
 
     due = @keys[key.index].due
@@ -213,9 +214,8 @@ fn Ledger.finish(edit self, proved: [Size], counted: Size, now: Duration) {
   @progress = max(@progress, counted + 1)
 }
 
-// Output that counts for no key is for the oldest key that can still finish, and that the build
-// hasn't reached the end of. If there's none, it's the tail of the last key's redraw.
+// Output that counts for no key is for the oldest waiting key that the build hasn't reached the end
+// of. If there's none, it's the tail of the last key's redraw.
 fn Ledger.key_being_drawn(self) -> Int {
-  drawn = @waiting.first_where(key => key.index >= @progress and not key.is_overdue)
-  drawn?.index else (@typed_count - 1)
+  @waiting.first_where(key => key.index >= @progress)?.index else (@typed_count - 1)
 }

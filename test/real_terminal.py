@@ -6,6 +6,7 @@ A busy machine can only make a delay longer, so these check the least that each 
 import csv
 import os
 import shlex
+import statistics
 import subprocess
 import sys
 
@@ -99,6 +100,31 @@ def test_a_build_that_floods_or_never_reads_cannot_hold_up_the_trial():
     for rows in measure(plan, "sh -c 'stty raw; exec yes'", "sh -c 'stty raw; echo y; sleep 600'"):
         assert column(rows, "outcome") == ["unanswered"] * 50_000
         assert "" not in column(rows, "typed_late_us")
+
+
+def test_keys_stay_on_schedule_however_many_have_run_out_of_time():
+    plan = """
+    every 50us
+    timeout 10ms
+    startup 60s
+    ready
+      shows frame
+    action down
+      press j 60000 times
+      shows "line {1,2..}"
+    """
+    animation = r"""
+import itertools, os, time, tty
+tty.setraw(0)
+for frame in itertools.count():
+    os.write(1, b"\x1b[?2026h\rframe %d\x1b[?2026l" % frame)
+    time.sleep(0.002)
+"""
+    build = shlex.join([sys.executable, "-c", animation])
+    for rows in measure(plan, build, build):
+        # It's about 0.2 ms, and would be seconds if each redraw tried every key.
+        lateness = statistics.median(map(int, column(rows, "typed_late_us")))
+        assert lateness < 250_000, lateness
 
 
 def test_nothing_outlives_its_trial():
