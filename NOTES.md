@@ -1,15 +1,17 @@
 # Notes
 
 ## Open questions
-- **Is a key merged or unanswered if its own change never showed, but a later action's did?** From
-  outside, a build that dropped the key looks like one that skipped a redraw. It counts as
-  unanswered, unless the plan says that the later change proves it too.
-- **Is the first response the first byte, or the first cell that changes?** It's the first byte.
-  The visible effect is what the completed change times.
+- **Does a redraw "show" an earlier key's change if that was on the screen already?** It's taken to,
+  whenever a later key's change appears. That can leave the later key unanswered, but can't finish
+  it early.
+- **What if a build draws one key's change, takes it away and draws it again?** The first time
+  counts as reaching that key, so the second can finish a later key that expects the same screen,
+  and too early. From outside, it looks just like a build that has handled both.
 
 ## Rules that always hold
-1. A stall can't hide my later waits: keys are typed on a fixed schedule, and each delay is counted
-   from when its key was due.
+1. A stall can't hide my later waits, even when my plan comes back to a screen that it has already
+   shown: keys are typed on a fixed schedule, each delay is counted from when its key was due, and a
+   redraw counts for the earlier key, by the rule in README.md.
 2. No key goes missing: each is counted once, as answered, merged or unanswered.
 3. The terminal's own echo never counts as the program's response.
 4. A key isn't called finished without proof: the screen has to change after it was typed.
@@ -21,12 +23,13 @@
 - A redraw is all the output that one wake-up finds, up to 64 KB, or one synchronized update. A
   change that comes and goes within it was never visible, and doesn't count.
 - When several waiting keys expect the same change, one appearance proves only the oldest.
-- A key that has run out of time stays unanswered, but its redraw still counts for it, until the
-  build is seen to pass it. After that, its change is like any other output.
+- Once the build is seen to pass a key that has run out of time, that key's change is like any other
+  output.
 - Each byte after the first key is charged to one key: the last that its redraw counts for, or else
   the oldest that can still finish and hasn't been overtaken, or else the last one typed. So a clock
   or a spinner adds to the bytes, and can be a first response.
-- Actions that share a name are reported as one.
+- Actions that share a name are reported as one, but each has its own last key for the rule on
+  coming back to a screen.
 - Any real slowdown fails the comparison, however small. More unanswered keys are a slowdown, and
   more bytes aren't.
 - The tool can't tell if a build ended before its keys were done, if both builds leave keys of the
