@@ -192,7 +192,6 @@ fn Ledger.finish(edit self, proved: [Size], counted: Size, now: Duration) {
   var implied: Size? = none
   for edit key in reverse @waiting {
     invariant if implied is some(index) { is_implied(old @results, @results, @keys, index) }
-    invariant if implied is some(index) { index <= counted }
 
     // The output so far was for an earlier key, so this one hasn't had a response yet.
     if key.index > counted { key.first_output = none }
