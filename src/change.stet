@@ -15,6 +15,10 @@ pub fn Change.is_on(self, screen: Screen) -> Bool {
   @conditions.all(condition => condition.holds(screen))
 }
 
+pub fn Change.has_appeared(self, before: Screen, after: Screen) -> Bool {
+  @is_on(after) and not @is_on(before)
+}
+
 // Returns the texts that have to be somewhere on the screen, which may wrap from row to row.
 pub fn Change.needed_texts(self) -> List<Text> {
   @conditions.filter_map(condition => match condition {

@@ -30,6 +30,7 @@ data Waiting { index: Size, is_on_screen: Bool, first_output: Duration? = none }
 pub type Ledger {
   keys: [Key],
   timeout: Duration,
+  screen: Screen,  // What the last redraw left showing.
   pub readonly results: List<KeyResult>,
   typed_count: Size = 0,
   waiting: List<Waiting> = [],
@@ -40,10 +41,11 @@ pub type Ledger {
   claim every key in @waiting {
     key.index < @typed_count and @results[key.index].outcome is :unanswered
   }
+  claim every key in @waiting { key.is_on_screen == @keys[key.index].change.is_on(@screen) }
   claim every index in @typed_count..@results.size { @results[index].outcome is :unanswered }
 
-pub fn Ledger.new(keys: [Key], timeout: Duration) -> Ledger {
-  Ledger { keys, timeout, results: List.filled(keys.size, KeyResult {}) }
+pub fn Ledger.new(keys: [Key], timeout: Duration, take screen: Screen) -> Ledger {
+  Ledger { keys, timeout, screen, results: List.filled(keys.size, KeyResult {}) }
 }
 
 pub fn Ledger.next_key(self) -> read Key? { @keys.get(@typed_count) }
@@ -54,13 +56,13 @@ pub fn Ledger.deadline(self) -> Duration? {
   @keys[newest.index].due + @timeout
 }
 
-// Records that the next key has been typed, while this screen was showing.
-pub fn Ledger.note_typed(edit self, now: Duration, screen: Screen) {
+// Records that the next key has been typed.
+pub fn Ledger.note_typed(edit self, now: Duration) {
   require @typed_count < @keys.size
   claim every index, result_now in @results { result_now.outcome == (old @results)[index].outcome }
 
   index = @typed_count
-  is_on_screen = @keys[index].change.is_on(screen)
+  is_on_screen = @keys[index].change.is_on(@screen)
   @results[index].lateness = now - @keys[index].due
   @results[index].was_on_screen = is_on_screen
   @waiting.push(Waiting { index, is_on_screen })
@@ -69,6 +71,10 @@ pub fn Ledger.note_typed(edit self, now: Duration, screen: Screen) {
 
 spec fn is_changed(before: [KeyResult], after: [KeyResult], index: Int) -> Bool {
   0 <= index < min(before.size, after.size) and before[index].outcome != after[index].outcome
+}
+
+spec fn is_new(key: Key, before: Screen, after: Screen) -> Bool {
+  key.change.is_on(after) and not key.change.is_on(before)
 }
 
 spec fn is_implied(before: [KeyResult], after: [KeyResult], keys: [Key], index: Int) -> Bool {
@@ -95,13 +101,16 @@ pub fn Ledger.note_output(edit self, now: Duration, size: Size, screen: Screen?)
     }
   }
 
-  // No key finishes without proof: its own change, or that of a key that finishes with it.
+  // No key finishes without proof: its own change is new, or that of a key that finishes with it.
   claim every index in 0..@results.size {
     if is_changed(old @results, @results, index) {
       screen is some(shown)
-        and (@keys[index].change.is_on(shown) or is_implied(old @results, @results, @keys, index))
+        and (is_new(@keys[index], old @screen, shown)
+          or is_implied(old @results, @results, @keys, index))
     }
   }
+
+  claim @screen == (screen else old @screen)
 
   // A redraw that may be for a key which the build hadn't been seen to reach finishes no key of a
   // later action, unless it also shows the end of each action on the way.
@@ -113,11 +122,9 @@ pub fn Ledger.note_output(edit self, now: Duration, size: Size, screen: Screen?)
     }
   }
 
-  if @typed_count == 0 { return }
-
   for key in @waiting {
     if now - @keys[key.index].due <= @timeout { break }
-    @overdue.add(key.index, @keys[key.index].change, key.is_on_screen)
+    @overdue.add(key.index, @keys[key.index].change)
   }
 
   @overdue.forget_before(@progress)
@@ -133,7 +140,7 @@ pub fn Ledger.note_output(edit self, now: Duration, size: Size, screen: Screen?)
     counted = proved.last() else oldest
     @finish(proved, counted, now)
     @results[counted].bytes += size
-  } else {
+  } else if @typed_count > 0 {
     @results[@key_being_drawn()].bytes += size
   }
 }
@@ -160,16 +167,20 @@ fn find_key(keys: [Key], from: Size, to: Size, is_wanted: fn(Key) -> Bool) -> Si
   to
 }
 
-// Returns the overdue and waiting keys whose changes have just appeared, in order.
+// Moves on to this screen. Returns the overdue and waiting keys whose changes are new, in order.
 fn Ledger.find_appeared(edit self, screen: Screen) -> List<Size> {
-  claim every index in result { index < @keys.size and @keys[index].change.is_on(screen) }
+  claim every index in result {
+    index < @keys.size and is_new(@keys[index], old @screen, screen)
+  }
 
-  var appeared = @overdue.find_appeared(@keys, screen)
+  var appeared = @overdue.find_appeared(@keys, @screen, screen)
   for edit key in @waiting {
     is_on_screen = @keys[key.index].change.is_on(screen)
     if is_on_screen and not key.is_on_screen { appeared.push(key.index) }
     key.is_on_screen = is_on_screen
   }
+
+  @screen = screen
 
   // A menu that opens once proves only the oldest of the keys that were to open it.
   var oldest = List<Size>(), taken = Set<Change>()

@@ -10,15 +10,14 @@ fn key(due: Int, text: Str, proves_previous: Bool = false) -> Key {
 // Each happens at a number of milliseconds. A redraw takes a byte for each character on the screen.
 type Event = typed(Int) | drawn(Int, Text)
 
+fn showing(text: Str) -> Screen { Screen { rows: [text], cursor: none } }
+
 fn play(keys: [Key], events: [Event]) -> List<KeyResult> {
-  var ledger = Ledger.new(keys, 1s), screen = Screen { rows: [""], cursor: none }
+  var ledger = Ledger.new(keys, 1s, showing(""))
   for event in events {
     match event {
-      :typed(at) => ledger.note_typed(at * 1ms, screen)
-      :drawn(at, text) => {
-        screen.rows = [text]
-        ledger.note_output(at * 1ms, text.size, screen)
-      }
+      :typed(at) => ledger.note_typed(at * 1ms)
+      :drawn(at, text) => ledger.note_output(at * 1ms, text.size, showing(text))
     }
   }
 

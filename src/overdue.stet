@@ -10,7 +10,6 @@ type Clue = u32?
 
 pub type Overdue {
   by_clue: Map<Clue, List<Size>> = Map(),
-  on_screen: Set<Size> = Set(),
   passed: Size = 0,  // The keys before this one aren't watched any more.
   end: Size = 0,     // No key from this one on has been added.
 }
@@ -18,12 +17,11 @@ pub type Overdue {
 pub fn Overdue.new() -> Overdue { Overdue {} }
 
 // Keys have to be added in order.
-pub fn Overdue.add(edit self, index: Size, change: Change, is_on_screen: Bool) {
+pub fn Overdue.add(edit self, index: Size, change: Change) {
   // An action's keys share most of their text, so the least used clue tells them apart best.
   clues = change.needed_texts().flat_map(text => clues_in(text))
   clue = clues.min_by(each => @by_clue.get(each)?.size else 0)
   @by_clue.get_or_insert(clue, []).push(index)
-  if is_on_screen { @on_screen.add(index) }
   @end = index + 1
 }
 
@@ -34,13 +32,15 @@ pub fn Overdue.forget_before(edit self, index: Size) {
 }
 
 // Returns the keys whose changes have just appeared, in order.
-pub fn Overdue.find_appeared(edit self, keys: [Key], screen: Screen) -> List<Size> {
-  claim every index in result { index < keys.size and keys[index].change.is_on(screen) }
+pub fn Overdue.find_appeared(edit self, keys: [Key], before: Screen, after: Screen) -> List<Size> {
+  claim every index in result {
+    index < keys.size and keys[index].change.has_appeared(before, after)
+  }
 
   if @by_clue.is_empty() { return [] }
 
   var found = Set<Clue>.of([none])
-  for clue in clues_in(screen.rows.join("")) {
+  for clue in clues_in(after.rows.join("")) {
     if @by_clue.has(clue) { found.add(clue) }
   }
 
@@ -51,9 +51,7 @@ pub fn Overdue.find_appeared(edit self, keys: [Key], screen: Screen) -> List<Siz
     candidates.extend(filed)
   }
 
-  shown = candidates.sorted().filter(index => keys[index].change.is_on(screen))
-  before = replace(edit @on_screen, Set.of(shown))
-  shown.filter(index => not before.has(index))
+  candidates.sorted().filter(index => keys[index].change.has_appeared(before, after))
 }
 
 fn clues_in(text: [u8]) -> List<u32> {

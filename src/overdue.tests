@@ -28,7 +28,7 @@ test "finds the same keys as trying every one" (steps: List<Step>) {
     match step {
       :add(need, other) => {
         change = Change { conditions: [need, other else need].map(each => each.condition()) }
-        overdue.add(keys.size, change, change.is_on(screen))
+        overdue.add(keys.size, change)
         keys.push(Key {
           action: 0,
           strokes: [],
@@ -57,7 +57,7 @@ test "finds the same keys as trying every one" (steps: List<Step>) {
           if change.is_on(next) and not change.is_on(screen) { expected.push(index) }
         }
 
-        expect overdue.find_appeared(keys, next) == expected
+        expect overdue.find_appeared(keys, screen, next) == expected
         screen = next
       }
     }

@@ -12,6 +12,7 @@ pub data Trial {
 
 pub data NotReady { why: Text, screen: Text }
 
+// `screen` is only kept until the build is ready, when the ledger takes it over.
 type Session { pty: Pty, emulator: Emulator, screen: Screen }
 
 pub fn run(command: [Text], plan: Plan) -> Trial {
@@ -36,7 +37,7 @@ pub fn run(command: [Text], plan: Plan) -> Trial {
     }
   }
 
-  var ledger = Ledger.new(plan.keys, plan.settings.timeout)
+  var ledger = Ledger.new(plan.keys, plan.settings.timeout, session.screen)
   is_complete = session.type_keys(edit ledger, plan.length)
   had_echo_on = session.pty.had_echo_on
   ending = (take session.pty).stop()
@@ -52,7 +53,7 @@ fn Session.wait_until_ready(edit self, plan: Plan) -> Startup {
     if left <= 0s { return :timed_out }
 
     output = @pty.receive(left) else return :closed
-    for piece in redraws(output) { _ = @draw(piece) }
+    for piece in redraws(output) { @screen = @emulator.draw(piece) else continue }
     @pty.send(@emulator.take_replies())
     if not output.is_empty() and plan.ready.is_on(@screen) { return :done }
   }
@@ -67,7 +68,7 @@ fn Session.type_keys(edit self, edit ledger: Ledger, length: Duration) -> Bool {
       // The clock is read first, since the write may give this core to the build.
       typed_at = Clock.monotonic() - start
       @pty.send(key.strokes.flat_map(stroke => @emulator.encode(stroke)))
-      ledger.note_typed(typed_at, @screen)
+      ledger.note_typed(typed_at)
     }
 
     wake = ledger.next_key()?.due else max(length, ledger.deadline() else 0s)
@@ -77,12 +78,7 @@ fn Session.type_keys(edit self, edit ledger: Ledger, length: Duration) -> Bool {
     output = @pty.receive(max(left, 0s))
       else return ledger.next_key() is none and ledger.deadline() is none
     now = Clock.monotonic() - start
-    for piece in redraws(output) { ledger.note_output(now, piece.size, @draw(piece)) }
+    for piece in redraws(output) { ledger.note_output(now, piece.size, @emulator.draw(piece)) }
     @pty.send(@emulator.take_replies())
   }
-}
-
-fn Session.draw(edit self, output: [u8]) -> Screen? {
-  @screen = try @emulator.draw(output)
-  @screen
 }
