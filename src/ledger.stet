@@ -30,7 +30,8 @@ data Waiting { index: Size, is_on_screen: Bool, first_output: Duration? = none }
 pub type Ledger {
   keys: [Key],
   timeout: Duration,
-  screen: Screen,  // What the last redraw left showing.
+  screen: Screen,      // What the last redraw left showing.
+  now: Duration = 0s,  // When the last key or output was recorded.
   pub readonly results: List<KeyResult>,
   typed_count: Size = 0,
   waiting: List<Waiting> = [],
@@ -42,6 +43,9 @@ pub type Ledger {
     key.index < @typed_count and @results[key.index].outcome is :unanswered
   }
   claim every key in @waiting { key.is_on_screen == @keys[key.index].change.is_on(@screen) }
+  claim every key in @waiting {
+    0s <= @keys[key.index].due <= (key.first_output else @now) <= @now
+  }
   claim every index in @typed_count..@results.size { @results[index].outcome is :unanswered }
 
 pub fn Ledger.new(keys: [Key], timeout: Duration, take screen: Screen) -> Ledger {
@@ -59,8 +63,11 @@ pub fn Ledger.deadline(self) -> Duration? {
 // Records that the next key has been typed.
 pub fn Ledger.note_typed(edit self, now: Duration) {
   require @typed_count < @keys.size
+  require now >= @now and now >= @keys[@typed_count].due >= 0s
   claim every index, result_now in @results { result_now.outcome == (old @results)[index].outcome }
+  claim every index, result_now in @results { result_now.bytes == (old @results)[index].bytes }
 
+  @now = now
   index = @typed_count
   is_on_screen = @keys[index].change.is_on(@screen)
   @results[index].lateness = now - @keys[index].due
@@ -81,6 +88,12 @@ spec fn is_implied(before: [KeyResult], after: [KeyResult], keys: [Key], index: 
   is_changed(before, after, index + 1) and index + 1 < keys.size and keys[index + 1].proves_previous
 }
 
+spec fn is_charged(before: [KeyResult], after: [KeyResult], charged: Int, size: Int) -> Bool {
+  after.size == before.size and every index in 0..after.size {
+    after[index].bytes == before[index].bytes + if index == charged { size } else { 0 }
+  }
+}
+
 spec fn shows_ends(keys: [Key], from: Int, to: Int, screen: Screen) -> Bool {
   every index, key in keys {
     if from <= index < to and key.ends_action { key.change.is_on(screen) }
@@ -90,6 +103,7 @@ spec fn shows_ends(keys: [Key], from: Int, to: Int, screen: Screen) -> Bool {
 // Records that the build wrote `size` bytes. `screen` is what they left showing, or none if they
 // were only part of a synchronized update.
 pub fn Ledger.note_output(edit self, now: Duration, size: Size, screen: Screen?) {
+  require now >= @now
   claim every index in 0..@results.size {
     if is_changed(old @results, @results, index) {
       // A key's outcome is decided once, after it's typed, and timed from when it was due.
@@ -97,7 +111,7 @@ pub fn Ledger.note_output(edit self, now: Duration, size: Size, screen: Screen?)
         and index < @typed_count
         and @results[index].outcome is :answered(delays) | :merged(delays)
         and delays.completed == now - @keys[index].due
-        and delays.completed <= @timeout
+        and 0s <= delays.first_response <= delays.completed <= @timeout
     }
   }
 
@@ -112,6 +126,13 @@ pub fn Ledger.note_output(edit self, now: Duration, size: Size, screen: Screen?)
 
   claim @screen == (screen else old @screen)
 
+  // Once a key has been typed, all of the bytes go to one typed key, and no other key's change.
+  claim if @typed_count == 0 {
+    @results == old @results
+  } else {
+    any index in 0..@typed_count { is_charged(old @results, @results, index, size) }
+  }
+
   // A redraw that may be for a key which the build hadn't been seen to reach finishes no key of a
   // later action, unless it also shows the end of each action on the way.
   claim every index in 0..@results.size {
@@ -122,6 +143,28 @@ pub fn Ledger.note_output(edit self, now: Duration, size: Size, screen: Screen?)
     }
   }
 
+  @advance(now)
+  appeared = if screen is some(shown) { @find_appeared(shown) } else { [] }
+  if screen is some(shown) and appeared.last() is some(newest) {
+    (oldest, furthest) = keys_in_reach(@keys, @progress, newest, shown)
+    proved = appeared.filter(index => index <= furthest)
+
+    // If none is left, the oldest key's change was on the screen already, so it can't finish yet.
+    counted = proved.last() else oldest
+    @finish(proved, counted)
+    @charge(counted, size)
+  } else if @typed_count > 0 {
+    @charge(@key_being_drawn(), size)
+  }
+}
+
+// Moves on to the time of some output. The keys that have run out of time stop waiting, and the
+// others have now seen output.
+fn Ledger.advance(edit self, now: Duration) {
+  require now >= @now
+  claim @now == now
+  claim every key in @waiting { now - @keys[key.index].due <= @timeout }
+
   for key in @waiting {
     if now - @keys[key.index].due <= @timeout { break }
     @overdue.add(key.index, @keys[key.index].change)
@@ -130,19 +173,15 @@ pub fn Ledger.note_output(edit self, now: Duration, size: Size, screen: Screen?)
   @overdue.forget_before(@progress)
   @waiting.retain(key => now - @keys[key.index].due <= @timeout)
   for edit key in @waiting { key.first_output = key.first_output else now }
+  @now = now
+}
 
-  appeared = if screen is some(shown) { @find_appeared(shown) } else { [] }
-  if screen is some(shown) and appeared.last() is some(newest) {
-    (oldest, furthest) = keys_in_reach(@keys, @progress, newest, shown)
-    proved = appeared.filter(index => index <= furthest)
+fn Ledger.charge(edit self, charged: Size, size: Size) {
+  require charged < @typed_count
+  claim is_charged(old @results, @results, charged, size)
+  claim every index, key in @results { key.outcome == (old @results)[index].outcome }
 
-    // If none is left, the oldest key's change was on the screen already, so it can't finish yet.
-    counted = proved.last() else oldest
-    @finish(proved, counted, now)
-    @results[counted].bytes += size
-  } else if @typed_count > 0 {
-    @results[@key_being_drawn()].bytes += size
-  }
+  @results[charged].bytes += size
 }
 
 // Returns the first and last keys that a redraw can count for, among those from `next` to `newest`.
@@ -192,8 +231,20 @@ fn Ledger.find_appeared(edit self, screen: Screen) -> List<Size> {
 }
 
 // Finishes the keys whose changes appeared, and the earlier keys that those prove too.
-fn Ledger.finish(edit self, proved: [Size], counted: Size, now: Duration) {
+fn Ledger.finish(edit self, proved: [Size], counted: Size) {
   require proved.all(index => index <= counted)
+  proved require every key in @waiting { @now - @keys[key.index].due <= @timeout }
+  claim every index, key in @results { key.bytes == (old @results)[index].bytes }
+  claim every index in 0..@results.size {
+    if is_changed(old @results, @results, index) {
+      (old @results)[index].outcome is :unanswered
+        and index < @typed_count
+        and @results[index].outcome is :answered(delays) | :merged(delays)
+        and delays.completed == @now - @keys[index].due
+        and 0s <= delays.first_response <= delays.completed <= @timeout
+    }
+  }
+
   claim every index in 0..@results.size {
     if is_changed(old @results, @results, index) {
       index <= counted and (proved.has(index) or is_implied(old @results, @results, @keys, index))
@@ -210,7 +261,7 @@ fn Ledger.finish(edit self, proved: [Size], counted: Size, now: Duration) {
 
     due = @keys[key.index].due
     first_output = key.first_output else panic("every waiting key has seen this output")
-    delays = Delays { first_response: first_output - due, completed: now - due }
+    delays = Delays { first_response: first_output - due, completed: @now - due }
     @results[key.index].outcome = if key.index == counted {
       :answered(delays)
     } else {

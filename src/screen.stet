@@ -32,8 +32,12 @@ const end_of_update = "\u{1b}[?2026l"
 // Splits output after each synchronized update. Otherwise a finished update would stay hidden
 // whenever the start of the next one was read along with it.
 pub fn redraws(output: [u8]) -> List<[u8]> {
+  claim result.flat_map(piece => piece) == output
+
   var pieces = List<[u8]>(), start = 0
   while start < output.size {
+    invariant start <= output.size and pieces.flat_map(piece => piece) == output[..start]
+
     marker = output[start..].find_bytes(end_of_update)
     end = if marker is some(at) { start + at + end_of_update.size } else { output.size }
     pieces.push(output[start..end])
