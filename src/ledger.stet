@@ -38,15 +38,32 @@ pub type Ledger {
   overdue: Overdue = Overdue.new(),  // A redraw can still count for these, but can't finish them.
   progress: Size = 0,  // The build has moved past the keys before this one, finished or not.
 }
-  claim @results.size == @keys.size and @typed_count <= @keys.size
+  claim @results.size == @keys.size and @overdue.end <= @typed_count <= @keys.size
   claim every key in @waiting {
-    key.index < @typed_count and @results[key.index].outcome is :unanswered
+    @overdue.end <= key.index < @typed_count and @results[key.index].outcome is :unanswered
   }
   claim every key in @waiting { key.is_on_screen == @keys[key.index].change.is_on(@screen) }
   claim every key in @waiting {
     0s <= @keys[key.index].due <= (key.first_output else @now) <= @now
   }
   claim every index in @typed_count..@results.size { @results[index].outcome is :unanswered }
+  claim is_in_order(@waiting)
+  // No key is forgotten while it can still finish.
+  claim every index in 0..@typed_count {
+    if @results[index].outcome is :unanswered and @now - @keys[index].due <= @timeout {
+      is_waiting(@waiting, index)
+    }
+  }
+
+spec fn is_in_order(waiting: [Waiting]) -> Bool {
+  every later in 0..waiting.size {
+    every earlier in 0..later { waiting[earlier].index < waiting[later].index }
+  }
+}
+
+spec fn is_waiting(waiting: [Waiting], index: Int) -> Bool {
+  any key in waiting { key.index == index }
+}
 
 pub fn Ledger.new(keys: [Key], timeout: Duration, take screen: Screen) -> Ledger {
   Ledger { keys, timeout, screen, results: List.filled(keys.size, KeyResult {}) }
@@ -100,6 +117,32 @@ spec fn shows_ends(keys: [Key], from: Int, to: Int, screen: Screen) -> Bool {
   }
 }
 
+// Whether the key has been typed, hasn't finished, and still has time.
+spec fn Ledger.is_open(self, index: Int, now: Duration) -> Bool {
+  0 <= index < @typed_count
+    and @results[index].outcome is :unanswered
+    and now - @keys[index].due <= @timeout
+}
+
+// Whether a redraw can't count for any earlier key that expects the same change.
+spec fn Ledger.is_first_in_line(self, index: Int, now: Duration) -> Bool {
+  index < @keys.size and every earlier in 0..index {
+    if earlier >= @progress or @is_open(earlier, now) {
+      @keys[earlier].change != @keys[index].change
+    }
+  }
+}
+
+// Whether the screen shows the end of each action that's on the way to this key, from each key that
+// it shows the change of, starting with `next`.
+spec fn is_in_reach(keys: [Key], next: Int, index: Int, screen: Screen) -> Bool {
+  every earlier, key in keys {
+    if next <= earlier < index and key.change.is_on(screen) {
+      shows_ends(keys, earlier, index, screen)
+    }
+  }
+}
+
 // Records that the build wrote `size` bytes. `screen` is what they left showing, or none if they
 // were only part of a synchronized update.
 pub fn Ledger.note_output(edit self, now: Duration, size: Size, screen: Screen?) {
@@ -137,14 +180,35 @@ pub fn Ledger.note_output(edit self, now: Duration, size: Size, screen: Screen?)
   // later action, unless it also shows the end of each action on the way.
   claim every index in 0..@results.size {
     if is_changed(old @results, @results, index) and screen is some(shown) {
-      every earlier in old @progress..index {
-        if @keys[earlier].change.is_on(shown) { shows_ends(@keys, earlier, index, shown) }
-      }
+      is_in_reach(@keys, old @progress, index, shown)
+    }
+  }
+
+  // Otherwise a key finishes whenever its change appears in time, unless an earlier key gets it.
+  claim every index in 0..@typed_count {
+    if screen is some(shown)
+        and (old self).is_open(index, now)
+        and is_new(@keys[index], old @screen, shown)
+        and (old self).is_first_in_line(index, now)
+        and is_in_reach(@keys, old @progress, index, shown) {
+      is_changed(old @results, @results, index)
+    }
+  }
+
+  // So does each key that a finished one proves.
+  claim every index in 0..@typed_count {
+    if (old self).is_open(index, now) and is_implied(old @results, @results, @keys, index) {
+      is_changed(old @results, @results, index)
     }
   }
 
   @advance(now)
-  appeared = if screen is some(shown) { @find_appeared(shown) } else { [] }
+  appeared = if screen is some(shown) {
+    oldest_for_each_change(@keys, @find_appeared(shown))
+  } else {
+    []
+  }
+
   if screen is some(shown) and appeared.last() is some(newest) {
     (oldest, furthest) = keys_in_reach(@keys, @progress, newest, shown)
     proved = appeared.filter(index => index <= furthest)
@@ -162,10 +226,14 @@ pub fn Ledger.note_output(edit self, now: Duration, size: Size, screen: Screen?)
 // others have now seen output.
 fn Ledger.advance(edit self, now: Duration) {
   require now >= @now
-  claim @now == now
+  claim @now == now and @overdue.passed == @progress
   claim every key in @waiting { now - @keys[key.index].due <= @timeout }
 
-  for key in @waiting {
+  for at, key in @waiting {
+    invariant @overdue.end <= @typed_count
+    invariant every later in at..@waiting.size { @overdue.end <= @waiting[later].index }
+    invariant every earlier in 0..at { now - @keys[@waiting[earlier].index].due > @timeout }
+
     if now - @keys[key.index].due <= @timeout { break }
     @overdue.add(key.index, @keys[key.index].change)
   }
@@ -189,8 +257,9 @@ fn Ledger.charge(edit self, charged: Size, size: Size) {
 // only reaches into the next action if it also shows how the one before ends.
 fn keys_in_reach(keys: [Key], next: Size, newest: Size, screen: Screen) -> (Size, Size) {
   require newest < keys.size
-  claim every earlier in next..result.1 {
-    if keys[earlier].change.is_on(screen) { shows_ends(keys, earlier, result.1, screen) }
+  claim result.0 <= result.1 <= newest
+  claim every index in 0..=newest {
+    (index <= result.1) == is_in_reach(keys, next, index, screen)
   }
 
   oldest = find_key(keys, next, newest, key => key.change.is_on(screen))
@@ -208,23 +277,65 @@ fn find_key(keys: [Key], from: Size, to: Size, is_wanted: fn(Key) -> Bool) -> Si
 
 // Moves on to this screen. Returns the overdue and waiting keys whose changes are new, in order.
 fn Ledger.find_appeared(edit self, screen: Screen) -> List<Size> {
+  proved require every key in @waiting { @now - @keys[key.index].due <= @timeout }
   claim every index in result {
     index < @keys.size and is_new(@keys[index], old @screen, screen)
   }
 
+  claim @screen == screen and result.is_sorted()
+  claim every key in @waiting { @now - @keys[key.index].due <= @timeout }
+  claim every index in result {
+    (old @overdue).passed <= index < @overdue.end or is_waiting(@waiting, index)
+  }
+
+  claim every key in @waiting {
+    if is_new(@keys[key.index], old @screen, screen) { result.has(key.index) }
+  }
+
   var appeared = @overdue.find_appeared(@keys, @screen, screen)
-  for edit key in @waiting {
+  for at, edit key in @waiting {
+    invariant every i in 0..@waiting.size { @waiting[i].index == (old @waiting)[i].index }
+    invariant appeared.is_sorted()
+    invariant every index in appeared { at == @waiting.size or index < @waiting[at].index }
+    invariant every index in appeared {
+      (old @overdue).passed <= index < @overdue.end or is_waiting(old @waiting, index)
+    }
+
+    invariant every done in 0..at {
+      if is_new(@keys[@waiting[done].index], @screen, screen) { appeared.has(@waiting[done].index) }
+    }
+
     is_on_screen = @keys[key.index].change.is_on(screen)
     if is_on_screen and not key.is_on_screen { appeared.push(key.index) }
     key.is_on_screen = is_on_screen
   }
 
   @screen = screen
+  appeared
+}
 
-  // A menu that opens once proves only the oldest of the keys that were to open it.
+// A menu that opens once proves only the oldest of the keys that were to open it.
+fn oldest_for_each_change(keys: [Key], appeared: [Size]) -> List<Size> {
+  proved require appeared.is_sorted() and every index in appeared { index < keys.size }
+  claim result.is_sorted() and every index in result { appeared.has(index) }
+  claim every index in appeared {
+    any kept in result { kept <= index and keys[kept].change == keys[index].change }
+  }
+
   var oldest = List<Size>(), taken = Set<Change>()
-  for index in appeared {
-    if taken.add(@keys[index].change) { oldest.push(index) }
+  for at, index in appeared {
+    invariant oldest.is_sorted() and every kept in oldest { appeared[..at].has(kept) }
+    invariant every change: Change {
+      if taken.has(change) {
+        any kept in oldest { keys[kept].change == change }
+      }
+    }
+
+    invariant every done in appeared[..at] {
+      any kept in oldest { kept <= done and keys[kept].change == keys[done].change }
+    }
+
+    if taken.add(keys[index].change) { oldest.push(index) }
   }
 
   oldest
@@ -251,12 +362,35 @@ fn Ledger.finish(edit self, proved: [Size], counted: Size) {
     }
   }
 
+  claim every key in old @waiting {
+    if proved.has(key.index) or is_implied(old @results, @results, @keys, key.index) {
+      is_changed(old @results, @results, key.index)
+    }
+  }
+
   var implied: Size? = none
-  for edit key in reverse @waiting {
+  for at, key in reverse @waiting {
+    invariant every index in 0..@results.size {
+      if is_changed(old @results, @results, index) {
+        at < @waiting.size and index >= @waiting[at].index
+      }
+    }
+
+    invariant if at < @waiting.size
+        and @waiting[at].index > 0
+        and is_implied(old @results, @results, @keys, @waiting[at].index - 1) {
+      implied is some(index) and index + 1 == @waiting[at].index
+    }
+
+    invariant every done in at..@waiting.size {
+      index = @waiting[done].index
+      if proved.has(index) or is_implied(old @results, @results, @keys, index) {
+        is_changed(old @results, @results, index)
+      }
+    }
+
     invariant if implied is some(index) { is_implied(old @results, @results, @keys, index) }
 
-    // The output so far was for an earlier key, so this one hasn't had a response yet.
-    if key.index > counted { key.first_output = none }
     if not proved.has(key.index) and implied != key.index { continue }
 
     due = @keys[key.index].due
@@ -272,6 +406,11 @@ fn Ledger.finish(edit self, proved: [Size], counted: Size) {
   }
 
   @waiting.retain(key => @results[key.index].outcome is :unanswered)
+  for edit key in @waiting {
+    // The output so far was for an earlier key, so this one hasn't had a response yet.
+    if key.index > counted { key.first_output = none }
+  }
+
   @progress = max(@progress, counted + 1)
 }
 

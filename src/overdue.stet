@@ -10,14 +10,20 @@ type Clue = u32?
 
 pub type Overdue {
   by_clue: Map<Clue, List<Size>> = Map(),
-  passed: Size = 0,  // The keys before this one aren't watched any more.
-  end: Size = 0,     // No key from this one on has been added.
+  pub readonly passed: Size = 0,  // The keys before this one aren't watched any more.
+  pub readonly end: Size = 0,     // No key from this one on has been added.
 }
+  claim every _, filed in @by_clue {
+    every index in filed { index < @end }
+  }
 
 pub fn Overdue.new() -> Overdue { Overdue {} }
 
 // Keys have to be added in order.
 pub fn Overdue.add(edit self, index: Size, change: Change) {
+  require index >= @end
+  claim @end == index + 1
+
   // An action's keys share most of their text, so the least used clue tells them apart best.
   clues = change.needed_texts().flat_map(text => clues_in(text))
   clue = clues.min_by(each => @by_clue.get(each)?.size else 0)
@@ -36,6 +42,8 @@ pub fn Overdue.find_appeared(edit self, keys: [Key], before: Screen, after: Scre
   claim every index in result {
     index < keys.size and keys[index].change.has_appeared(before, after)
   }
+
+  claim result.is_sorted() and every index in result { @passed <= index < @end }
 
   if @by_clue.is_empty() { return [] }
 
