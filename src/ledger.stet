@@ -66,6 +66,10 @@ spec fn is_waiting(waiting: [Waiting], index: Int) -> Bool {
 }
 
 pub fn Ledger.new(keys: [Key], timeout: Duration, take screen: Screen) -> Ledger {
+  claim result.keys == keys and result.timeout == timeout and result.screen == screen
+  claim result.typed_count == 0 and result.progress == 0
+  claim every key in result.results { key.bytes == 0 }
+
   Ledger { keys, timeout, screen, results: List.filled(keys.size, KeyResult {}) }
 }
 
@@ -83,6 +87,8 @@ pub fn Ledger.note_typed(edit self, now: Duration) {
   require now >= @now and now >= @keys[@typed_count].due >= 0s
   claim every index, result_now in @results { result_now.outcome == (old @results)[index].outcome }
   claim every index, result_now in @results { result_now.bytes == (old @results)[index].bytes }
+  claim @typed_count == old @typed_count + 1
+  claim @progress == old @progress and @screen == old @screen
 
   @now = now
   index = @typed_count
@@ -143,6 +149,12 @@ spec fn is_in_reach(keys: [Key], next: Int, index: Int, screen: Screen) -> Bool 
   }
 }
 
+spec fn is_first_shown(keys: [Key], next: Int, index: Int, screen: Screen) -> Bool {
+  every earlier, key in keys {
+    if next <= earlier <= index { key.change.is_on(screen) == (earlier == index) }
+  }
+}
+
 // Records that the build wrote `size` bytes. `screen` is what they left showing, or none if they
 // were only part of a synchronized update.
 pub fn Ledger.note_output(edit self, now: Duration, size: Size, screen: Screen?) {
@@ -167,9 +179,34 @@ pub fn Ledger.note_output(edit self, now: Duration, size: Size, screen: Screen?)
     }
   }
 
+  // The last key that a redraw finishes is answered, and the others are merged.
+  claim every index in 0..@results.size {
+    if is_changed(old @results, @results, index) {
+      (@results[index].outcome is :merged(_))
+        == any later in index + 1..@results.size { is_changed(old @results, @results, later) }
+    }
+  }
+
+  // Progress never goes back, and passes every key that finishes.
+  claim old @progress <= @progress
+    and every index in @progress..@results.size { not is_changed(old @results, @results, index) }
+
+  // It never runs ahead: it only moves to just past a typed key that the redraw shows, and can
+  // count for. That key's change is new, or else it's the first that's shown and a later one's is
+  // new.
+  claim if @progress != old @progress {
+    reached = @progress - 1
+    screen is some(shown)
+      and 0 <= reached < @typed_count
+      and is_in_reach(@keys, old @progress, reached, shown)
+      and (is_new(@keys[reached], old @screen, shown)
+        or (is_first_shown(@keys, old @progress, reached, shown)
+          and any later in reached..@typed_count { is_new(@keys[later], old @screen, shown) }))
+  }
+
   claim @screen == (screen else old @screen)
 
-  // Once a key has been typed, all of the bytes go to one typed key, and no other key's change.
+  // Once a key has been typed, all of the bytes go to one typed key, and none to any other.
   claim if @typed_count == 0 {
     @results == old @results
   } else {
@@ -203,22 +240,46 @@ pub fn Ledger.note_output(edit self, now: Duration, size: Size, screen: Screen?)
   }
 
   @advance(now)
-  appeared = if screen is some(shown) {
-    oldest_for_each_change(@keys, @find_appeared(shown))
-  } else {
-    []
+  prove every key in @waiting { (old self).is_open(key.index, now) }
+  fresh = if screen is some(shown) { @find_appeared(shown) } else { [] }
+  prove every index in fresh { index >= old @progress or (old self).is_open(index, now) }
+  prove every index in 0..@typed_count {
+    if screen is some(shown)
+        and (old self).is_open(index, now)
+        and is_new(@keys[index], old @screen, shown) {
+      fresh.has(index)
+    }
   }
 
+  prove every index in fresh {
+    if (old self).is_first_in_line(index, now) { is_oldest(@keys, fresh, index) }
+  }
+
+  appeared = oldest_for_each_change(@keys, fresh)
   if screen is some(shown) and appeared.last() is some(newest) {
     (oldest, furthest) = keys_in_reach(@keys, @progress, newest, shown)
     proved = appeared.filter(index => index <= furthest)
 
     // If none is left, the oldest key's change was on the screen already, so it can't finish yet.
     counted = proved.last() else oldest
-    @finish(proved, counted)
-    @charge(counted, size)
+    prove every index in proved { is_new(@keys[index], old @screen, shown) }
+    prove every index in 0..@typed_count {
+      if (old self).is_open(index, now)
+          and is_new(@keys[index], old @screen, shown)
+          and (old self).is_first_in_line(index, now) {
+        appeared.has(index) and index <= newest
+      }
+    }
+
+    prove every index in appeared {
+      is_in_reach(@keys, old @progress, index, shown) == proved.has(index)
+    }
+
+    @finish(proved, counted, size)
   } else if @typed_count > 0 {
-    @charge(@key_being_drawn(), size)
+    charged = @key_being_drawn()
+    @results[charged].bytes += size
+    prove is_charged(old @results, @results, charged, size)
   }
 }
 
@@ -244,20 +305,14 @@ fn Ledger.advance(edit self, now: Duration) {
   @now = now
 }
 
-fn Ledger.charge(edit self, charged: Size, size: Size) {
-  require charged < @typed_count
-  claim is_charged(old @results, @results, charged, size)
-  claim every index, key in @results { key.outcome == (old @results)[index].outcome }
-
-  @results[charged].bytes += size
-}
-
 // Returns the first and last keys that a redraw can count for, among those from `next` to `newest`.
 // A plan may come back to a screen, so the first is the oldest whose change it shows. From there it
 // only reaches into the next action if it also shows how the one before ends.
 fn keys_in_reach(keys: [Key], next: Size, newest: Size, screen: Screen) -> (Size, Size) {
   require newest < keys.size
+  proved require keys[newest].change.is_on(screen)
   claim result.0 <= result.1 <= newest
+  claim is_first_shown(keys, next, result.0, screen)
   claim every index in 0..=newest {
     (index <= result.1) == is_in_reach(keys, next, index, screen)
   }
@@ -314,12 +369,18 @@ fn Ledger.find_appeared(edit self, screen: Screen) -> List<Size> {
   appeared
 }
 
+spec fn is_oldest(keys: [Key], among: [Size], index: Int) -> Bool {
+  every other in among {
+    if other < index < keys.size { keys[other].change != keys[index].change }
+  }
+}
+
 // A menu that opens once proves only the oldest of the keys that were to open it.
 fn oldest_for_each_change(keys: [Key], appeared: [Size]) -> List<Size> {
   proved require appeared.is_sorted() and every index in appeared { index < keys.size }
   claim result.is_sorted() and every index in result { appeared.has(index) }
   claim every index in appeared {
-    any kept in result { kept <= index and keys[kept].change == keys[index].change }
+    if is_oldest(keys, appeared, index) { result.has(index) }
   }
 
   var oldest = List<Size>(), taken = Set<Change>()
@@ -341,11 +402,15 @@ fn oldest_for_each_change(keys: [Key], appeared: [Size]) -> List<Size> {
   oldest
 }
 
-// Finishes the keys whose changes appeared, and the earlier keys that those prove too.
-fn Ledger.finish(edit self, proved: [Size], counted: Size) {
+// Finishes the keys whose changes appeared, and the earlier keys that those prove too. The
+// redraw and its `size` bytes count for the key `counted`.
+fn Ledger.finish(edit self, proved: [Size], counted: Size, size: Size) {
   require proved.all(index => index <= counted)
+  proved require counted < @typed_count
+  proved require proved.is_empty()
+    or (proved.has(counted) and (counted < @overdue.end or is_waiting(@waiting, counted)))
   proved require every key in @waiting { @now - @keys[key.index].due <= @timeout }
-  claim every index, key in @results { key.bytes == (old @results)[index].bytes }
+  claim is_charged(old @results, @results, counted, size)
   claim every index in 0..@results.size {
     if is_changed(old @results, @results, index) {
       (old @results)[index].outcome is :unanswered
@@ -368,6 +433,15 @@ fn Ledger.finish(edit self, proved: [Size], counted: Size) {
     }
   }
 
+  claim every index in 0..@results.size {
+    if is_changed(old @results, @results, index) {
+      (@results[index].outcome is :merged(_)) == (index != counted)
+        and is_changed(old @results, @results, counted)
+    }
+  }
+
+  claim @progress == max(old @progress, counted + 1)
+
   var implied: Size? = none
   for at, key in reverse @waiting {
     invariant every index in 0..@results.size {
@@ -387,6 +461,10 @@ fn Ledger.finish(edit self, proved: [Size], counted: Size) {
       if proved.has(index) or is_implied(old @results, @results, @keys, index) {
         is_changed(old @results, @results, index)
       }
+    }
+
+    invariant every index in 0..@results.size {
+      if is_changed(old @results, @results, index) { is_changed(old @results, @results, counted) }
     }
 
     invariant if implied is some(index) { is_implied(old @results, @results, @keys, index) }
@@ -412,6 +490,7 @@ fn Ledger.finish(edit self, proved: [Size], counted: Size) {
   }
 
   @progress = max(@progress, counted + 1)
+  @results[counted].bytes += size
 }
 
 // Output that counts for no key is for the oldest waiting key that the build hasn't reached the end
