@@ -27,7 +27,7 @@ pub fn Change.needed_texts(self) -> List<Text> {
   })
 }
 
-fn Condition.holds(self, screen: Screen) -> Bool {
+pub fn Condition.holds(self, screen: Screen) -> Bool {
   match self {
     :shows(text, row) => is_shown(screen, text, row)
     :hides(text, row) => not is_shown(screen, text, row)

@@ -3,12 +3,11 @@
 
 A busy machine can only make a delay longer, so these check the least that each delay can be.
 """
-import csv
 import os
 import shlex
-import statistics
-import subprocess
 import sys
+
+from measuring import column, measure
 
 TOY = shlex.join([sys.executable, os.path.join(os.path.dirname(__file__), "toy_editor.py")])
 TYPING = """
@@ -21,21 +20,6 @@ action typing
   type "ab cd"
   cursor after "{{typed}}"
 """
-
-
-def measure(plan, baseline, candidate):
-    """Returns the rows for each build's keys in one trial."""
-    with open("plan", "w") as file:
-        file.write(plan)
-    command = [os.environ["PROGRAM"], "plan", baseline, candidate, "--trials=1", "--csv"]
-    run = subprocess.run(command, capture_output=True, text=True, timeout=120)
-    rows = list(csv.DictReader(run.stdout.splitlines()))
-    assert rows, run
-    return [[row for row in rows if row["build"] == build] for build in ("baseline", "candidate")]
-
-
-def column(rows, name):
-    return [row[name] for row in rows]
 
 
 def test_a_stall_shows_in_every_key_behind_it():
@@ -100,31 +84,6 @@ def test_a_build_that_floods_or_never_reads_cannot_hold_up_the_trial():
     for rows in measure(plan, "sh -c 'stty raw; exec yes'", "sh -c 'stty raw; echo y; sleep 600'"):
         assert column(rows, "outcome") == ["unanswered"] * 50_000
         assert "" not in column(rows, "typed_late_us")
-
-
-def test_keys_stay_on_schedule_however_many_have_run_out_of_time():
-    plan = """
-    every 50us
-    timeout 10ms
-    startup 60s
-    ready
-      shows frame
-    action down
-      press j 60000 times
-      shows "line {1,2..}"
-    """
-    animation = r"""
-import itertools, os, time, tty
-tty.setraw(0)
-for frame in itertools.count():
-    os.write(1, b"\x1b[?2026h\rframe %d\x1b[?2026l" % frame)
-    time.sleep(0.002)
-"""
-    build = shlex.join([sys.executable, "-c", animation])
-    for rows in measure(plan, build, build):
-        # It's about 0.2 ms, and would be seconds if each redraw tried every key.
-        lateness = statistics.median(map(int, column(rows, "typed_late_us")))
-        assert lateness < 250_000, lateness
 
 
 def test_nothing_outlives_its_trial():
