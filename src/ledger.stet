@@ -33,7 +33,7 @@ pub type Ledger {
   screen: Screen,      // What the last redraw left showing.
   now: Duration = 0s,  // When the last key or output was recorded.
   pub readonly results: List<KeyResult>,
-  typed_count: Size = 0,
+  pub readonly typed_count: Size = 0,
   waiting: List<Waiting> = [],
   overdue: Overdue = Overdue.new(),  // A redraw can still count for these, but can't finish them.
   progress: Size = 0,  // The build has moved past the keys before this one, finished or not.
@@ -72,8 +72,6 @@ pub fn Ledger.new(keys: [Key], timeout: Duration, take screen: Screen) -> Ledger
 
   Ledger { keys, timeout, screen, results: List.filled(keys.size, KeyResult {}) }
 }
-
-pub fn Ledger.next_key(self) -> read Key? { @keys.get(@typed_count) }
 
 // Returns when the last key that's still waiting runs out of time.
 pub fn Ledger.deadline(self) -> Duration? {

@@ -1,4 +1,5 @@
 // A build that's running on a pseudo-terminal of its own.
+import cost
 import error
 import exec
 import net
@@ -51,6 +52,7 @@ pub fn Pty.start(words: [Text], settings: Settings) -> Pty {
 
 // Never waits, so a build that has stopped reading can't hold up the schedule.
 pub fn Pty.send(edit self, bytes: [u8]) {
+  claim cost.wait_time() <= 0s
   claim before Net.write_some(terminal, _) {
     last Exec.modes(terminal) returned :ok(modes)
       and not modes.has(:echo)
@@ -97,6 +99,8 @@ fn read_modes(master: net.ConnId) -> exec.TerminalModes {
 // Waits up to `limit` for output, and returns what there is, which may be nothing. Returns none
 // once the build has closed its terminal.
 pub fn Pty.receive(self, limit: Duration) -> List<u8>? {
+  claim before Timer.sleep(time) { time <= limit }
+
   wait = if @unsent.is_empty() { limit } else { min(limit, retry_interval) }
   var output = List<u8>()
 

@@ -38,7 +38,7 @@ pub fn run(command: [Text], plan: Plan) -> Trial {
   }
 
   var ledger = Ledger.new(plan.keys, plan.settings.timeout, session.screen)
-  is_complete = session.type_keys(edit ledger, plan.length)
+  is_complete = session.type_keys(edit ledger, plan)
   had_echo_on = session.pty.had_echo_on
   ending = (take session.pty).stop()
   Trial { results: ledger.results, had_echo_on, early_end: if is_complete { none } else { ending } }
@@ -61,24 +61,91 @@ fn Session.wait_until_ready(edit self, plan: Plan) -> Startup {
 
 // Types each key when it's due, whatever has become of the keys before it. Returns false if the
 // build went away while keys were still waiting or still to come.
-fn Session.type_keys(edit self, edit ledger: Ledger, length: Duration) -> Bool {
+fn Session.type_keys(edit self, edit ledger: Ledger, plan: Plan) -> Bool {
+  proved require ledger.typed_count == 0
+
+  // The plan's keys are typed in order, once each, and none before it's due.
+  claim before Session.press(_, key) {
+    plan.keys.get(Session.press.calls.size) == key
+      and last time_since returned now
+      and key.due <= now
+  }
+
+  // No wait for output is allowed to run past the time when the next key is due.
+  claim before Pty.receive(_, limit) {
+    if plan.keys.get(Session.press.calls.size) is some(next) {
+      last time_since returned now and limit <= max(next.due - now, 0s)
+    }
+  }
+
+  claim never uses tasks except [Pty.receive]
+  claim never uses Timer except [Pty.receive]
+  claim never uses Net except [Pty.send, Pty.receive]
+
+  // A key that's due waits for one redraw to be judged at most, however many were read at once.
+  claim before Emulator.draw(_, _) {
+    after Emulator.draw(_, _) returned _ { Session.type_due_keys called }
+  }
+
+  // A key is judged by all the output that's read after it's typed, and by none from before.
+  claim before Pty.receive(_, _) { Ledger.note_typed.calls.size == Session.press.calls.size }
+  claim before Ledger.note_output(_, _, _, _) {
+    after Ledger.note_typed(_, _) returned _ { Pty.receive called }
+  }
+
+  claim if succeeds and result { Session.press.calls.size == plan.keys.size }
+
   start = Clock.monotonic()
+  var typed_at = List<Duration>()
   loop {
-    while ledger.next_key() is some(key) and start + key.due <= Clock.monotonic() {
-      // The clock is read first, since the write may give this core to the build.
-      typed_at = Clock.monotonic() - start
-      @pty.send(key.strokes.flat_map(stroke => @emulator.encode(stroke)))
-      ledger.note_typed(typed_at)
+    invariant typed_at.size == Session.press.calls.size and typed_at.size <= plan.keys.size
+    invariant ledger.typed_count == Ledger.note_typed.calls.size
+
+    @type_due_keys(plan.keys, start, edit typed_at)
+    for time in typed_at[ledger.typed_count..] { ledger.note_typed(time) }
+
+    next = plan.keys.get(typed_at.size)
+    wake = next?.due else max(plan.length, ledger.deadline() else 0s)
+    left = wake - time_since(start)
+    if left <= 0s and next is none { return true }
+
+    output = @pty.receive(max(left, 0s)) else return next is none and ledger.deadline() is none
+    now = time_since(start)
+    for index, piece in redraws(output) {
+      invariant typed_at.size == Session.press.calls.size and typed_at.size <= plan.keys.size
+
+      // The ledger hears of these keys afterward, since this output was read before them.
+      if index > 0 { @type_due_keys(plan.keys, start, edit typed_at) }
+      ledger.note_output(now, piece.size, @emulator.draw(piece))
     }
 
-    wake = ledger.next_key()?.due else max(length, ledger.deadline() else 0s)
-    left = start + wake - Clock.monotonic()
-    if left <= 0s and ledger.next_key() is none { return true }
-
-    output = @pty.receive(max(left, 0s))
-      else return ledger.next_key() is none and ledger.deadline() is none
-    now = Clock.monotonic() - start
-    for piece in redraws(output) { ledger.note_output(now, piece.size, @emulator.draw(piece)) }
     @pty.send(@emulator.take_replies())
   }
 }
+
+// Types the keys that have come due. `typed_at` has the time of each key that has been typed.
+fn Session.type_due_keys(
+  edit self,
+  keys: [Key],
+  start: MonotonicTime,
+  edit typed_at: List<Duration>,
+) {
+  claim if succeeds and keys.get(typed_at.size) is some(next) {
+    last time_since returned now and now < next.due
+  }
+
+  while keys.get(typed_at.size) is some(key) {
+    // The clock is read first, since the write may give this core to the build.
+    now = time_since(start)
+    if now < key.due { return }
+
+    @press(key)
+    typed_at.push(now)
+  }
+}
+
+fn Session.press(edit self, key: Key) {
+  @pty.send(key.strokes.flat_map(stroke => @emulator.encode(stroke)))
+}
+
+fn time_since(start: MonotonicTime) -> Duration { Clock.monotonic() - start }

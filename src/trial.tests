@@ -247,3 +247,33 @@ test "a key whose change was there already still keeps its redraw from later act
       Outcome.merged(Delays { first_response: 870ms, completed: 890ms }),
     ] + answered([840, 810, 780, 500, 470, 440, 410])
 }
+
+// Something that a build may do in place of answering.
+type Antic = stalls | draws | begins_update | ends_update | asks | floods
+
+table Antic.output(self) -> Text {
+  :stalls        => ""
+  :draws         => "a"
+  :begins_update => "\u{1b}[?2026h"
+  :ends_update   => "\u{1b}[?2026l"
+  :asks          => "\u{1b}[6n"
+  :floods        => "\u{1b}[?2026h.\u{1b}[?2026l".repeat(5)
+}
+
+test "keys are typed on time, and each byte is charged, whatever the build does" (
+  antics: List<(Antic, u8)>,
+) {
+  // Output comes at odd milliseconds, so none ties with a key or with the end of the trial.
+  var steps: List<ScriptStep> = [:sleep(1ms)], at = 1ms, bytes = 0
+  for (antic, length) in antics {
+    wait = Int(length % 32) * 2ms
+    at += wait
+    steps += [:sleep(wait), :stdout(antic.output())]
+    if 100ms < at < 1200ms { bytes += antic.output().size }
+  }
+
+  trial = try_build(steps + [:sleep(1h)])
+  expect trial.results.all(result => result.lateness == 0s)
+  expect Exec.stdin_of(0).bytes.filter(byte => byte is 'a'..='z') == "abc".bytes
+  expect trial.results.sum(result => result.bytes) == bytes
+}
