@@ -122,6 +122,9 @@ fn amount(value: Int?, is_time: Bool, timeout: Duration) -> Text {
 
 fn milliseconds(micros: Int) -> Text { "{(F64(micros) / 1000.0).to_fixed(2)}ms" }
 
+// A redraw usually takes the tool well under a millisecond.
+const notable_read_lag = 10ms
+
 // Returns what a reader should know before trusting one build's numbers.
 fn notes(plan: Plan, trials: [Trial]) -> List<Text> {
   var found = List<Text>()
@@ -133,6 +136,12 @@ fn notes(plan: Plan, trials: [Trial]) -> List<Text> {
 
   if trials.any(trial => trial.had_echo_on) {
     found.push("had the terminal's echo on, so it was switched off before typing.")
+  }
+
+  if trials.map(trial => trial.read_lag).max() is some(lag) and lag > notable_read_lag {
+    found.push(
+      "kept the tool from reading for up to {milliseconds(lag.micros())}, which adds to delays."
+    )
   }
 
   for action in 0..plan.actions.size {

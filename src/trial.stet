@@ -7,13 +7,14 @@ import ./screen { Emulator, Screen, redraws }
 pub data Trial {
   results: List<KeyResult>,  // One for each of the plan's keys.
   had_echo_on: Bool = false,
+  read_lag: Duration = 0s,  // The longest that judging some output kept the tool from reading more.
   early_end: Text? = none,  // How the build ended, if that left keys unanswered.
 }
 
 pub data NotReady { why: Text, screen: Text }
 
 // `screen` is only kept until the build is ready, when the ledger takes it over.
-type Session { pty: Pty, emulator: Emulator, screen: Screen }
+type Session { pty: Pty, emulator: Emulator, screen: Screen, read_lag: Duration = 0s }
 
 pub fn run(command: [Text], plan: Plan) -> Trial {
   claim if succeeds { result.results.size == plan.keys.size }
@@ -41,7 +42,12 @@ pub fn run(command: [Text], plan: Plan) -> Trial {
   is_complete = session.type_keys(edit ledger, plan)
   had_echo_on = session.pty.had_echo_on
   ending = (take session.pty).stop()
-  Trial { results: ledger.results, had_echo_on, early_end: if is_complete { none } else { ending } }
+  Trial {
+    results: ledger.results,
+    had_echo_on,
+    read_lag: session.read_lag,
+    early_end: if is_complete { none } else { ending },
+  }
 }
 
 type Startup = done | timed_out | closed
@@ -120,6 +126,7 @@ fn Session.type_keys(edit self, edit ledger: Ledger, plan: Plan) -> Bool {
     }
 
     @pty.send(@emulator.take_replies())
+    @read_lag = max(@read_lag, time_since(start) - now)
   }
 }
 

@@ -29,6 +29,12 @@ expect_exit 1 plan "$toy" "$toy --delay 0.15"
 expect_line '^completed p50 .* SLOWER$'
 expect_line '^The candidate is slower'
 
+# The keys stay on schedule through a flood of redraws, so their lateness wouldn't give it away.
+printf 'size 160 50\ntimeout 10ms\nstartup 60s\nready\nshows y\naction a\npress j\nshows x\n' > plan
+flood="yes '$(printf 'y\033[?2026l')'"
+expect_exit 3 plan "$flood" "$flood" --trials 1
+expect_line '^The candidate kept the tool from reading for up to [0-9.]+ms'
+
 # 200 actions of 500 keys each, on a large screen, for builds that answer none of them.
 printf 'size 400 120\nevery 20us\npause 1ms\ntimeout 50ms\nstartup 60s\nready\nshows ">"\n' > plan
 for number in $(seq 200); do
