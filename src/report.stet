@@ -45,7 +45,7 @@ fn action_name(plan: Plan, action: Size) -> Text {
 }
 
 fn all_keys(plan: Plan, trials: [Trial], action: Size) -> List<KeyResult> {
-  summary.of_action(plan, trials, action).flat_map(keys => keys)
+  trials.flat_map(trial => summary.of_action(plan, trial, action))
 }
 
 fn counts(keys: Both<List<KeyResult>>) -> Text {

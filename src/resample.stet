@@ -20,18 +20,54 @@ pub type Difference = higher | lower | noise | too_few_trials
 
 pub data Finding { difference: Difference, p_value: F64 }
 
+// A value of none stands for an unanswered key, which is slower than any other.
+pub spec fn is_above(value: Int?, other: Int?) -> Bool {
+  other is some(known) and (value is none or (value is some(number) and number > known))
+}
+
+// Of all pairs of one value from each side, how many more have ours above than below.
+pub spec fn margin(ours: [Int?], theirs: [Int?]) -> Int { ours.sum(value => score(value, theirs)) }
+
+pub spec fn score(value: Int?, others: [Int?]) -> Int {
+  others.count(other => is_above(value, other)) - others.count(other => is_above(other, value))
+}
+
+// Whether these trials, and this p-value, support the finding.
+pub spec fn is_supported(
+  found: Difference,
+  chance: F64,
+  baseline: [Int?],
+  candidate: [Int?],
+) -> Bool {
+  match found {
+    :higher => baseline.size >= 5 and not (chance > 0.01) and margin(candidate, baseline) > 0
+    :lower => baseline.size >= 5 and not (chance > 0.01) and margin(candidate, baseline) <= 0
+    :noise => baseline.size >= 5 and chance > 0.01
+    :too_few_trials => true
+  }
+}
+
 // Each measure has one value for each of `trials` trials of each build.
 //
 // If the builds are the same, any trial could have come from either. So this deals the trials out
 // at random many times, and sees how often the most lopsided measure is as lopsided as a real one.
 // Taking the most lopsided allows for the number of measures (the Westfall-Young method).
-pub fn find_differences(measures: [Both<List<Int>>], trials: Size) -> List<Finding> {
+pub fn find_differences(measures: [Both<List<Int?>>], trials: Size) -> List<Finding> {
   require measures.all(values => values.baseline.size == trials == values.candidate.size)
+  claim result.size == measures.size
+  claim every index, found in result {
+    is_supported(
+      found.difference,
+      found.p_value,
+      measures[index].baseline,
+      measures[index].candidate,
+    )
+  }
 
   scores = measures.map(values => rank_scores(values.candidate + values.baseline))
-  var order = List.filled_by(2 * trials, index => index)
-  leads = scores.map(measure => lead(measure, order[..trials]))
+  leads = measures.map(values => candidate_lead(values))
 
+  var order = List.filled_by(2 * trials, index => index)
   var rng = random.new(seed), chance_leads = List<Int>()
   for _ in 0..shuffles {
     rng.shuffle(edit order)
@@ -55,8 +91,51 @@ fn difference(can_decide: Bool, chance: F64, real_lead: Int) -> Difference {
 
 // A trial's score is how many trials it's above, less how many it's below. Only the order counts,
 // so one wild trial can't make a difference or hide one.
-fn rank_scores(values: [Int]) -> List<Int> {
-  values.map(value => values.count(other => other < value) - values.count(other => other > value))
+fn rank_scores(values: [Int?]) -> List<Int> {
+  claim result == values.map(value => score(value, values))
+
+  values.map(value => {
+    values.count(other => is_less(other, value)) - values.count(other => is_less(value, other))
+  })
+}
+
+fn is_less(value: Int?, other: Int?) -> Bool {
+  claim result == is_above(other, value)
+
+  number = value else return false
+  number < (other else return true)
+}
+
+fn candidate_lead(values: Both<List<Int?>>) -> Int {
+  claim result == margin(values.candidate, values.baseline)
+
+  all = values.candidate + values.baseline
+  scores = rank_scores(all)
+  proof margin_is_opposite(values.candidate, values.candidate)
+  proof margins_add(values.candidate, values.candidate, values.baseline)
+  prove scores[..values.candidate.size] == values.candidate.map(value => score(value, all))
+  scores[..values.candidate.size].sum()
+}
+
+proof fn margins_add(ours: [Int?], first: [Int?], second: [Int?]) {
+  claim margin(ours, first + second) == margin(ours, first) + margin(ours, second)
+}
+
+proof fn margin_over_one(ours: [Int?], other: Int?) {
+  claim margin(ours, [other]) == -score(other, ours)
+}
+
+proof fn margin_is_opposite(ours: [Int?], theirs: [Int?]) {
+  claim margin(ours, theirs) == -margin(theirs, ours)
+
+  if theirs.size > 0 {
+    rest = theirs[..theirs.size - 1]
+    last = theirs[theirs.size - 1]
+    margin_is_opposite(ours, rest)
+    margins_add(ours, rest, [last])
+    margin_over_one(ours, last)
+    prove theirs == rest + [last]
+  }
 }
 
 // Of all pairs of a trial in the group and one outside it, returns how many more have the higher

@@ -2,8 +2,12 @@ fn both(baseline: List<Int>, candidate: List<Int>) -> Both<List<Int>> {
   Both { baseline, candidate }
 }
 
+fn known(baseline: List<Int>, candidate: List<Int>) -> Both<List<Int?>> {
+  both(baseline, candidate).map(values => values.map(value => some(value)))
+}
+
 fn judge(baseline: List<Int>, candidate: List<Int>) -> Finding {
-  find_differences([both(baseline, candidate)], baseline.size)[0]
+  find_differences([known(baseline, candidate)], baseline.size)[0]
 }
 
 fn from(first: Int, count: Size) -> List<Int> { List.filled_by(count, index => first + index) }
@@ -23,14 +27,23 @@ test "one wild trial neither makes a difference nor hides one" {
   expect judge(from(0, 9) + [1_000_000], from(20, 10)).difference == :higher
 }
 
+test "an unanswered key ranks above the largest number" {
+  dropped = Both<List<Int?>> {
+    baseline: List.filled(6, some(Int.max_value())),
+    candidate: [none, none, none, none, none, none],
+  }
+
+  expect find_differences([dropped], 6)[0].difference == :higher
+}
+
 test "too few trials decide nothing, whatever they show" {
   count = each(1..=4)
   expect judge(from(0, count), from(each(0, 100), count)).difference == :too_few_trials
 }
 
 test "five trials are enough for one measure, but not for several" {
-  split = both(from(0, 5), from(10, 5))
-  other = both([0, 2, 4, 6, 8], [1, 3, 5, 7, 9])
+  split = known(from(0, 5), from(10, 5))
+  other = known([0, 2, 4, 6, 8], [1, 3, 5, 7, 9])
   expect find_differences([split], 5)[0].difference == :higher
   expect find_differences([split, other], 5)[0].difference == :too_few_trials
 }
@@ -58,10 +71,10 @@ test "the p-value matches an exact count" (values: [u8; 10]) {
 }
 
 // Twelve measures of ten trials, with the skewed noise that timings have.
-fn noisy_measures(edit rng: random.Rng) -> List<Both<List<Int>>> {
+fn noisy_measures(edit rng: random.Rng) -> List<Both<List<Int?>>> {
   List.filled_by(12, _ => {
     values = List.filled_by(20, _ => 1000 + rng.below(10) * rng.below(10) + rng.below(30))
-    both(values[..10], values[10..])
+    known(values[..10], values[10..])
   })
 }
 
@@ -79,7 +92,7 @@ test "equal builds are seldom said to differ, however many measures there are" {
 test "a slowdown of a tenth is found among the noise" {
   var rng = random.new(each(0..10))
   var measures = noisy_measures(edit rng)
-  for edit value in measures[3].candidate { value += 100 }
+  for edit value in measures[3].candidate { value = value.map(number => number + 100) }
   expect find_differences(measures, 10)[3].difference == :higher
 }
 

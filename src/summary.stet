@@ -75,12 +75,18 @@ pub fn Quantity.percentile(self, keys: [KeyResult], percent: Percent) -> Int? {
   percentile(keys.map(key => @of(key)), percent)
 }
 
-// Returns the results of one action's keys, in a list for each trial.
-pub fn of_action(plan: Plan, trials: [Trial], action: Size) -> List<List<KeyResult>> {
-  var indexes = List<Size>()
+// Returns the results of one action's keys.
+pub fn of_action(plan: Plan, trial: Trial, action: Size) -> List<KeyResult> {
+  require trial.results.size == plan.keys.size
+  claim result
+    == range_list(0, plan.keys.size)
+      .filter(index => plan.keys[index].action == action)
+      .map(index => trial.results[index])
+
+  var results = List<KeyResult>()
   for index, key in plan.keys {
-    if key.action == action { indexes.push(index) }
+    if key.action == action { results.push(trial.results[index]) }
   }
 
-  trials.map(trial => indexes.map(index => trial.results[index]))
+  results
 }

@@ -2,8 +2,8 @@
 import ./comparison { Both }
 import ./ledger { KeyResult }
 import ./plan { Plan }
-import ./resample { Change, Difference, estimate_change, find_differences }
-import ./summary { Quantity, percentile, tally }
+import ./resample { Change, Difference, Finding, estimate_change, find_differences, is_supported }
+import ./summary { Quantity, of_action, percentile, tally }
 import ./trial { Trial }
 
 // One number for an action in one trial. More bytes are reported, but aren't a slowdown.
@@ -18,6 +18,20 @@ pub table Measure | label: Str           | is_time: Bool | is_slowdown: Bool {
 
 // Returns none for a delay that falls on an unanswered key.
 fn Measure.of(self, keys: [KeyResult]) -> Int? {
+  spec firsts = keys.map(key => key.outcome.delays()?.first_response.micros())
+  spec completions = keys.map(key => key.outcome.delays()?.completed.micros())
+  claim if self is :first_p50 { result == percentile(firsts, 50) }
+  claim if self is :completed_p50 { result == percentile(completions, 50) }
+  claim if self is :completed_p95 { result == percentile(completions, 95) }
+  claim if self is :completed_max { result == percentile(completions, 100) }
+  claim if self is :unanswered {
+    result is some(count) and count == keys.count(key => key.outcome is :unanswered)
+  }
+
+  claim if self is :bytes {
+    result is some(total) and total == keys.sum(key => key.bytes)
+  }
+
   match self {
     :first_p50 => Quantity.first_response.percentile(keys, 50)
     :completed_p50 => Quantity.completed.percentile(keys, 50)
@@ -42,38 +56,74 @@ pub fn Row.is_unmeasured(self) -> Bool { @medians.baseline is none and @medians.
 
 pub fn Row.is_slowdown(self) -> Bool { @measure.is_slowdown and @difference is :higher }
 
-pub fn compare(plan: Plan, trials: Both<List<Trial>>) -> List<Row> {
-  var series = List<(Size, Measure, Both<List<Int?>>)>()
-  for action in 0..plan.actions.size {
-    keys = trials.map(build => summary.of_action(plan, build, action))
-    for measure in Measure.all {
-      series.push((action, measure, keys.map(build => build.map(trial => measure.of(trial)))))
-    }
-  }
+// What one row is worked out from: its value in each trial of each build.
+data Series { action: Size, measure: Measure, values: Both<List<Int?>> }
 
-  ranked = series.map(((_, _, values)) => values.map(build => with_unanswered_last(build)))
-  findings = find_differences(ranked, trials.baseline.size)
-
-  var rows = List<Row>()
-  for index, (action, measure, values) in series {
-    is_known = not values.baseline.has(none) and not values.candidate.has(none)
-    has_enough_trials = findings[index].difference is not :too_few_trials
-    rows.push(Row {
-      action,
-      measure,
-      medians: values.map(build => percentile(build, 50)),
-      change: if is_known and has_enough_trials { estimate_change(ranked[index]) } else { none },
-      difference: findings[index].difference,
-      p_value: findings[index].p_value,
-    })
-  }
-
-  rows
+// Whether the values are this measure of this action, in each of these trials.
+spec fn is_measured(
+  values: [Int?],
+  plan: Plan,
+  trials: [Trial],
+  action: Size,
+  measure: Measure,
+) -> Bool {
+  values.size == trials.size
+    and every index, trial in trials { values[index] == measure.of(of_action(plan, trial, action)) }
 }
 
-// This keeps the order of the values, which is all that `find_differences` looks at.
-fn with_unanswered_last(values: [Int?]) -> List<Int> {
-  values.map(value => value else Int.max_value())
+fn measure_trials(plan: Plan, trials: [Trial], action: Size, measure: Measure) -> List<Int?> {
+  claim is_measured(result, plan, trials, action, measure)
+
+  trials.map(trial => measure.of(of_action(plan, trial, action)))
+}
+
+pub fn compare(plan: Plan, trials: Both<List<Trial>>) -> List<Row> {
+  // There's one row for each measure of each action.
+  claim result.size == plan.actions.size * Measure.all.size
+  claim every index, row in result {
+    row.action == index / Measure.all.size and Int(row.measure) == index % Measure.all.size
+  }
+
+  // Each is worked out from its own action and measure, with each build on its own side.
+  claim every row in result {
+    baseline = measure_trials(plan, trials.baseline, row.action, row.measure)
+    candidate = measure_trials(plan, trials.candidate, row.action, row.measure)
+    row.medians.baseline == percentile(baseline, 50)
+      and row.medians.candidate == percentile(candidate, 50)
+      and is_supported(row.difference, row.p_value, baseline, candidate)
+  }
+
+  series = List.filled_by(plan.actions.size * Measure.all.size, index => {
+    action = index / Measure.all.size
+    measure = Measure.all[index % Measure.all.size]
+    Series {
+      action,
+      measure,
+      values: trials.map(build => measure_trials(plan, build, action, measure)),
+    }
+  })
+
+  findings = find_differences(series.map(each => each.values), trials.baseline.size)
+  List.filled_by(series.size, index => series[index].row(findings[index]))
+}
+
+fn Series.row(self, finding: Finding) -> Row {
+  claim result.action == @action and result.measure == @measure
+  claim result.medians.baseline == percentile(@values.baseline, 50)
+  claim result.medians.candidate == percentile(@values.candidate, 50)
+  claim result.difference == finding.difference and identical(result.p_value, finding.p_value)
+
+  is_known = not @values.baseline.has(none) and not @values.candidate.has(none)
+  has_enough_trials = finding.difference is not :too_few_trials
+  known = @values.map(build => build.filter_map(value => value))
+  Row {
+    action: @action,
+    measure: @measure,
+    medians: @values.map(build => percentile(build, 50)),
+    change: if is_known and has_enough_trials { estimate_change(known) } else { none },
+    difference: finding.difference,
+    p_value: finding.p_value,
+  }
 }
 
 pub table Verdict | exit_code: u8 | text: Str {
