@@ -28,18 +28,42 @@ pub fn run_trials(
   count: Int,
   announce: fn(Int),
 ) -> Both<List<Trial>> {
+  // The builds take turns, the baseline first.
+  claim before trial.run(command, _) {
+    command == if trial.run.calls.size % 2 == 0 { commands.baseline } else { commands.candidate }
+  }
+
+  // Each build gets `count` trials, and each of them came from its own command.
+  claim if succeeds {
+    result.baseline.size == max(count, 0) == result.candidate.size
+      and every each in result.baseline { is_from(each, commands.baseline) }
+      and every each in result.candidate { is_from(each, commands.candidate) }
+  }
+
   var trials = Both { baseline: List<Trial>(), candidate: List<Trial>() }
-  for round in 1..=count {
-    announce(round)
-    for build in Build.all {
-      trials.of(build).push(trial.run(commands.of(build), plan) catch e {
-        fail match e {
-          NotReady(failure) => BuildFailed { build, why: failure.why, screen: failure.screen }
-          error.Error(failure) => BuildFailed { build, why: "{failure}" }
-        }
-      })
-    }
+  for round in 0..count {
+    invariant trial.run.calls.size == 2 * round
+    invariant trials.baseline.size == round == trials.candidate.size
+    invariant every each in trials.baseline { is_from(each, commands.baseline) }
+    invariant every each in trials.candidate { is_from(each, commands.candidate) }
+
+    announce(round + 1)
+    trials.baseline.push(run_build(:baseline, commands, plan))
+    trials.candidate.push(run_build(:candidate, commands, plan))
   }
 
   trials
+}
+
+spec fn is_from(measured: Trial, command: [Text]) -> Bool {
+  any trial.run(words, _) returned ran { words == command and ran == measured }
+}
+
+fn run_build(build: Build, commands: Both<List<Text>>, plan: Plan) -> Trial {
+  trial.run(commands.of(build), plan) catch e {
+    fail match e {
+      NotReady(failure) => BuildFailed { build, why: failure.why, screen: failure.screen }
+      error.Error(failure) => BuildFailed { build, why: "{failure}" }
+    }
+  }
 }
