@@ -12,6 +12,8 @@ pub type Condition =
 pub data Change { conditions: List<Condition> }
 
 pub fn Change.is_on(self, screen: Screen) -> Bool {
+  claim result == every condition in @conditions { condition.holds(screen) }
+
   @conditions.all(condition => condition.holds(screen))
 }
 
@@ -28,6 +30,9 @@ pub fn Change.needed_texts(self) -> List<Text> {
 }
 
 pub fn Condition.holds(self, screen: Screen) -> Bool {
+  claim if self is :shows(text, row) { result == is_on_row(screen, text, row) }
+  claim if self is :hides(text, row) { result != is_on_row(screen, text, row) }
+
   match self {
     :shows(text, row) => is_shown(screen, text, row)
     :hides(text, row) => not is_shown(screen, text, row)
@@ -36,21 +41,59 @@ pub fn Condition.holds(self, screen: Screen) -> Bool {
   }
 }
 
+spec fn is_on_row(screen: Screen, text: [u8], row: Int?) -> Bool {
+  any index, line in screen.rows {
+    (row else (index + 1)) == index + 1 and has_whole(line, text)
+  }
+}
+
+spec fn has_whole(line: [u8], text: [u8]) -> Bool {
+  any at in 0..=line.size { is_whole_at(line, text, at) }
+}
+
+spec fn is_whole_at(line: [u8], text: [u8], at: Int) -> Bool {
+  appears_at(line, text, at)
+    and not is_in_number(line, at)
+    and not is_in_number(line, at + text.size)
+}
+
+spec fn is_in_number(line: [u8], at: Int) -> Bool {
+  0 < at < line.size and line[at - 1] is '0'..='9' and line[at] is '0'..='9'
+}
+
 fn is_shown(screen: Screen, text: Str, row: Int?) -> Bool {
+  claim result == is_on_row(screen, text, row)
+
   if row is some(number) { return has_text(screen.rows[number - 1], text) }
   screen.rows.any(line => has_text(line, text))
 }
 
 // Numbers only match whole, or "line 12" would prove the key that was to show "line 1".
 fn has_text(line: [u8], text: [u8]) -> Bool {
+  claim result == has_whole(line, text)
+
   var from = 0
   while from <= line.size and line[from..].find_bytes(text) is some(offset) {
+    invariant from >= 0 and every at in 0..from { not is_whole_at(line, text, at) }
+
+    proof appears_in_rest(line, text, from)
     start = from + offset
+    prove every at in from..start { not appears_at(line, text, at) }
+    prove is_whole_at(line, text, start)
+      == (not splits_number(line, start) and not splits_number(line, start + text.size))
     if not splits_number(line, start) and not splits_number(line, start + text.size) { return true }
     from = start + 1
   }
 
+  proof appears_in_rest(line, text, from)
   false
+}
+
+proof fn appears_in_rest(line: [u8], text: [u8], from: Int) {
+  require from >= 0
+  claim every at in from..=line.size {
+    appears_at(line, text, at) == appears_at(line[from..], text, at - from)
+  }
 }
 
 fn splits_number(line: [u8], at: Int) -> Bool {
