@@ -1,5 +1,4 @@
 // A build that's running on a pseudo-terminal of its own.
-import cost
 import error
 import exec
 import net
@@ -52,7 +51,11 @@ pub fn Pty.start(words: [Text], settings: Settings) -> Pty {
 
 // Never waits, so a build that has stopped reading can't hold up the schedule.
 pub fn Pty.send(edit self, bytes: [u8]) {
-  claim cost.wait_time() <= 0s
+  claim never uses tasks
+  claim never uses Timer
+  claim never uses Net except [Net.write_some]
+  claim never uses Exec except [Exec.modes, Exec.set_modes]
+
   claim before Net.write_some(terminal, _) {
     last Exec.modes(terminal) returned :ok(modes)
       and not modes.has(:echo)
