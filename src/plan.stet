@@ -42,7 +42,21 @@ data Section { head: Line, body: List<Line> = [] }
 // One key of an action, and the action's text up to that key.
 data Press { strokes: List<Keystroke>, typed: Text = "" }
 
+// No key is due before an earlier one, or after the plan's end.
+spec fn Plan.is_in_order(self) -> Bool {
+  0s <= @length and every index, key in @keys {
+    0s <= key.due <= @length and every earlier in 0..index { @keys[earlier].due <= key.due }
+  }
+}
+
+// The report goes by action, so it would leave out a key that had none.
+spec fn Plan.has_no_stray_key(self) -> Bool {
+  every key in @keys { key.action < @actions.size }
+}
+
 pub fn parse(text: Str) -> Plan {
+  claim if succeeds { result.is_in_order() and result.has_no_stray_key() }
+
   var settings = Settings {}, sections = List<Section>()
   for index, source in text.lines() {
     words = shlex.split(source, skip_comments: true)
@@ -67,6 +81,8 @@ pub fn parse(text: Str) -> Plan {
 }
 
 fn Settings.set(edit self, line: Line) {
+  claim if old @every > 0s and old @pause > 0s { @every > 0s and @pause > 0s }
+
   match line.words {
     ["size", columns, rows] => {
       @columns = line.number_up_to(columns, 0xffff)
@@ -82,11 +98,17 @@ fn Settings.set(edit self, line: Line) {
 }
 
 fn Plan.add_action(edit self, section: Section) {
+  proved require @is_in_order() and @has_no_stray_key()
+  proved require @settings.every > 0s and @settings.pause > 0s
+  claim if succeeds { @is_in_order() and @has_no_stray_key() }
+
   if section.head.words == ["ready"] { fail section.head.error("`ready` can only come once") }
 
   var timing = copy @settings, continues = false
   var presses = List<Press>(), conditions = List<Line>()
   for line in section.body {
+    invariant timing.every > 0s and timing.pause > 0s
+
     match line.words {
       ["every" | "pause", _] => timing.set(line)
       ["proves", "previous"] if @keys.is_empty() => fail line.error("no action comes before this")
@@ -106,6 +128,8 @@ fn Plan.add_action(edit self, section: Section) {
   @actions.push_unique(name)
   action = @actions.find(name) else panic("the name was just added")
   for index, press in presses {
+    invariant @is_in_order()
+
     change = section.change(conditions, @settings, index, press.typed)
     if index > 0 and change == @keys[@keys.size - 1].change {
       fail section.head.error(`each key needs a change of its own, so use {typed} or {1,2..}`)

@@ -47,6 +47,8 @@ pub data Tally { answered: Int, merged: Int, unanswered: Int }
 
 pub fn tally(results: [KeyResult]) -> Tally {
   claim result.answered + result.merged + result.unanswered == results.size
+  claim result.merged == results.count(key => key.outcome is :merged(_))
+  claim result.unanswered == results.count(key => key.outcome.delays() is none)
 
   Tally {
     answered: results.count(result => result.outcome is :answered(_)),
