@@ -1,7 +1,7 @@
 // Decides what became of each key. Times are counted from when the build was ready.
 import ./change { Change }
 import ./overdue { Overdue }
-import ./plan { Key }
+import ./plan { Key, is_due_in_order }
 import ./screen { Screen }
 
 // Both are counted from when the key was due, and not from when it was typed or read.
@@ -75,6 +75,12 @@ pub fn Ledger.new(keys: [Key], timeout: Duration, take screen: Screen) -> Ledger
 
 // Returns when the last key that's still waiting runs out of time.
 pub fn Ledger.deadline(self) -> Duration? {
+  claim every index in 0..@typed_count {
+    if is_due_in_order(@keys) and @is_open(index, @now) {
+      result is some(end) and @keys[index].due + @timeout <= end
+    }
+  }
+
   newest = try @waiting.last()
   @keys[newest.index].due + @timeout
 }

@@ -42,11 +42,15 @@ data Section { head: Line, body: List<Line> = [] }
 // One key of an action, and the action's text up to that key.
 data Press { strokes: List<Keystroke>, typed: Text = "" }
 
+pub spec fn is_due_in_order(keys: [Key]) -> Bool {
+  every index, key in keys {
+    every earlier in 0..index { keys[earlier].due <= key.due }
+  }
+}
+
 // No key is due before an earlier one, or after the plan's end.
 spec fn Plan.is_in_order(self) -> Bool {
-  0s <= @length and every index, key in @keys {
-    0s <= key.due <= @length and every earlier in 0..index { @keys[earlier].due <= key.due }
-  }
+  is_due_in_order(@keys) and 0s <= @length and every key in @keys { 0s <= key.due <= @length }
 }
 
 // The report goes by action, so it would leave out a key that had none.

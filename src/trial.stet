@@ -101,6 +101,11 @@ fn Session.type_keys(edit self, edit ledger: Ledger, plan: Plan) -> Bool {
 
   claim if succeeds and result { Session.press.calls.size == plan.keys.size }
 
+  // The trial isn't called complete while a key still has time to finish.
+  claim if succeeds and result and ledger.deadline() is some(end) {
+    last time_since returned now and end <= now
+  }
+
   start = Clock.monotonic()
   var typed_at = List<Duration>()
   loop {
