@@ -55,6 +55,19 @@ test "the builds take turns, and every key is listed" {
   })
 }
 
+test "a merged key is listed as merged" {
+  with_tool(() => {
+    Exec.register("batches", Script {
+      steps: [:stdout(">"), :read_until("b"), :sleep(1ms), :stdout("ab"), :sleep(1h)],
+    })
+
+    expect run_command("plan batches quick -n 1 --csv").stdout.contains("""
+      baseline,1,1,"type, quickly",100000,0,merged,51000,51000,0
+      baseline,1,2,"type, quickly",150000,0,answered,1000,1000,2
+      """)
+  })
+}
+
 test "the report has each action's counts, percentiles and differences" {
   with_tool(() => {
     expect run_command("plan slow deaf -n 6").stdout == """
@@ -84,6 +97,27 @@ test "the report has each action's counts, percentiles and differences" {
         type, quickly: completed p95, completed max, unanswered keys
 
       """
+  })
+}
+
+test "each action's part of the report has its own keys and rows" {
+  with_tool(() => {
+    write_file("plan", typing + "\naction save\npress s\ncursor after abs")
+    add_build("saves", "abs", 2ms)
+    report = run_command("plan saves quick -n 7").stdout
+    lines = report.lines().map(line => line.words().list().join(" "))
+    starts = ["==", "baseline", "candidate 14", "candidate 7", "completed max", "save:"]
+    expect lines.filter(line => starts.any(start => line.starts_with(start))) == [
+      "== type, quickly ==",
+      "baseline 14 14 0 0",
+      "candidate 14 14 0 0",
+      "completed max 2.00ms 2.00ms +0.00ms +0.00ms to +0.00ms 1.000 noise",
+      "== save ==",
+      "baseline 7 7 0 0",
+      "candidate 7 0 0 7",
+      "completed max 2.00ms >2s - - <0.001 SLOWER",
+      "save: first response p50, completed p50, completed p95, completed max, unanswered keys",
+    ]
   })
 }
 
