@@ -42,6 +42,12 @@ test "each key gets its own change" {
   expect plan.keys.map(key => key.ends_action) == [false, false, true, false, true, true]
 }
 
+test "a row can hide text, and a build can be given longer to start" {
+  plan = parse("startup 1m\nready\nrow 2 hides loading\naction a\npress a\nshows a")
+  expect plan.ready.conditions == [:hides("loading", 2)]
+  expect plan.settings == Settings { startup: 1m }
+}
+
 test "a chord is one key, and actions that share a name are one action" {
   plan = parse(sample)
   expect plan.keys.map(key => key.strokes.map(stroke => "{stroke}").join(" "))

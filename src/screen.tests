@@ -18,6 +18,13 @@ test "the text before the cursor keeps spaces, wide characters and wrapped rows"
   expect drawn("a\u{1b}[?25l").before_cursor() is none
 }
 
+// A plan's rows are only checked against its `size`, so they have to stay on the screen.
+test "a build can't resize the screen, or move the cursor off it" {
+  screen = drawn("\u{1b}" + each("[8;1;5t", "[?40h\u{1b}[?3h", "[99;99Hxy", "[99A", "[?1049h", "c"))
+  expect screen.rows.map(row => row.size) == [20, 20, 20]
+  expect screen.cursor is some(cursor) and 1 <= cursor.row <= 3 and cursor.column >= 1
+}
+
 test "a synchronized update shows only once it ends" {
   var emulator = Emulator.new(20, 3)
   pieces = redraws("\u{1b}[?2026hone\u{1b}[?2026l\u{1b}[?2026h two")

@@ -86,6 +86,26 @@ def test_a_build_that_floods_or_never_reads_cannot_hold_up_the_trial():
         assert "" not in column(rows, "typed_late_us")
 
 
+def test_keys_that_did_not_fit_all_reach_a_build_that_reads_late():
+    # It draws nothing until it has read every key, so no output wakes the tool to send the rest.
+    plan = """
+    every 10us
+    timeout 40s
+    startup 60s
+    ready
+      shows y
+    action page
+      press pagedown 50000 times
+      shows "page {1,2..}"
+    """
+    script = "stty raw; echo y; sleep 1.5; head -c 200000 > keys; echo page 50000; sleep 600"
+    build = shlex.join(["sh", "-c", script])
+    for rows in measure(plan, build, build):
+        assert column(rows, "outcome") == ["merged"] * 49_999 + ["answered"]
+    with open("keys", "rb") as file:
+        assert file.read() == b"\x1b[6~" * 50_000
+
+
 def test_nothing_outlives_its_trial():
     daemon = "setsid sh -c 'trap \"\" HUP; echo $$ >> pids; printf \">\"; exec sleep 600'"
     build = shlex.join(["sh", "-c", f"{daemon} & wait"])
