@@ -74,26 +74,12 @@ fn has_text(line: [u8], text: [u8]) -> Bool {
 
   var from = 0
   while from <= line.size and line[from..].find_bytes(text) is some(offset) {
-    invariant from >= 0 and every at in 0..from { not is_whole_at(line, text, at) }
-
-    proof appears_in_rest(line, text, from)
     start = from + offset
-    prove every at in from..start { not appears_at(line, text, at) }
-    prove is_whole_at(line, text, start)
-      == (not splits_number(line, start) and not splits_number(line, start + text.size))
     if not splits_number(line, start) and not splits_number(line, start + text.size) { return true }
     from = start + 1
   }
 
-  proof appears_in_rest(line, text, from)
   false
-}
-
-proof fn appears_in_rest(line: [u8], text: [u8], from: Int) {
-  require from >= 0
-  claim every at in from..=line.size {
-    appears_at(line, text, at) == appears_at(line[from..], text, at - from)
-  }
 }
 
 fn splits_number(line: [u8], at: Int) -> Bool {

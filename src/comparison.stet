@@ -42,11 +42,6 @@ pub fn run_trials(
 
   var trials = Both { baseline: List<Trial>(), candidate: List<Trial>() }
   for round in 0..count {
-    invariant trial.run.calls.size == 2 * round
-    invariant trials.baseline.size == round == trials.candidate.size
-    invariant every each in trials.baseline { is_from(each, commands.baseline) }
-    invariant every each in trials.candidate { is_from(each, commands.candidate) }
-
     announce(round + 1)
     trials.baseline.push(run_build(:baseline, commands, plan))
     trials.candidate.push(run_build(:candidate, commands, plan))

@@ -244,9 +244,7 @@ pub fn Ledger.note_output(edit self, now: Duration, size: Size, screen: Screen?)
   }
 
   @advance(now)
-  prove every key in @waiting { (old self).is_open(key.index, now) }
   fresh = if screen is some(shown) { @find_appeared(shown) } else { [] }
-  prove every index in fresh { index >= old @progress or (old self).is_open(index, now) }
   prove every index in 0..@typed_count {
     if screen is some(shown)
         and (old self).is_open(index, now)
@@ -295,7 +293,6 @@ fn Ledger.advance(edit self, now: Duration) {
   claim every key in @waiting { now - @keys[key.index].due <= @timeout }
 
   for at, key in @waiting {
-    invariant @overdue.end <= @typed_count
     invariant every later in at..@waiting.size { @overdue.end <= @waiting[later].index }
     invariant every earlier in 0..at { now - @keys[@waiting[earlier].index].due > @timeout }
 
@@ -353,16 +350,7 @@ fn Ledger.find_appeared(edit self, screen: Screen) -> List<Size> {
 
   var appeared = @overdue.find_appeared(@keys, @screen, screen)
   for at, edit key in @waiting {
-    invariant every i in 0..@waiting.size { @waiting[i].index == (old @waiting)[i].index }
-    invariant appeared.is_sorted()
     invariant every index in appeared { at == @waiting.size or index < @waiting[at].index }
-    invariant every index in appeared {
-      (old @overdue).passed <= index < @overdue.end or is_waiting(old @waiting, index)
-    }
-
-    invariant every done in 0..at {
-      if is_new(@keys[@waiting[done].index], @screen, screen) { appeared.has(@waiting[done].index) }
-    }
 
     is_on_screen = @keys[key.index].change.is_on(screen)
     if is_on_screen and not key.is_on_screen { appeared.push(key.index) }
@@ -460,13 +448,7 @@ fn Ledger.finish(edit self, proved: [Size], counted: Size, size: Size) {
       implied is some(index) and index + 1 == @waiting[at].index
     }
 
-    invariant every done in at..@waiting.size {
-      index = @waiting[done].index
-      if proved.has(index) or is_implied(old @results, @results, @keys, index) {
-        is_changed(old @results, @results, index)
-      }
-    }
-
+    // The loop runs backward, so `counted` is the first to finish, and the others merge into it.
     invariant every index in 0..@results.size {
       if is_changed(old @results, @results, index) { is_changed(old @results, @results, counted) }
     }

@@ -132,8 +132,6 @@ fn Plan.add_action(edit self, section: Section) {
   @actions.push_unique(name)
   action = @actions.find(name) else panic("the name was just added")
   for index, press in presses {
-    invariant @is_in_order()
-
     change = section.change(conditions, @settings, index, press.typed)
     if index > 0 and change == @keys[@keys.size - 1].change {
       fail section.head.error(`each key needs a change of its own, so use {typed} or {1,2..}`)

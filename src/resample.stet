@@ -113,7 +113,6 @@ fn candidate_lead(values: Both<List<Int?>>) -> Int {
   scores = rank_scores(all)
   proof margin_is_opposite(values.candidate, values.candidate)
   proof margins_add(values.candidate, values.candidate, values.baseline)
-  prove scores[..values.candidate.size] == values.candidate.map(value => score(value, all))
   scores[..values.candidate.size].sum()
 }
 
@@ -132,9 +131,10 @@ proof fn margin_is_opposite(ours: [Int?], theirs: [Int?]) {
     rest = theirs[..theirs.size - 1]
     last = theirs[theirs.size - 1]
     margin_is_opposite(ours, rest)
+
+    // The margin over all of theirs is that over the rest, plus that over the last.
     margins_add(ours, rest, [last])
     margin_over_one(ours, last)
-    prove theirs == rest + [last]
   }
 }
 

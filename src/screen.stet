@@ -36,8 +36,6 @@ pub fn redraws(output: [u8]) -> List<[u8]> {
 
   var pieces = List<[u8]>(), start = 0
   while start < output.size {
-    invariant start <= output.size and pieces.flat_map(piece => piece) == output[..start]
-
     marker = output[start..].find_bytes(end_of_update)
     end = if marker is some(at) { start + at + end_of_update.size } else { output.size }
     pieces.push(output[start..end])

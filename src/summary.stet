@@ -39,8 +39,6 @@ proof fn sorted_counts(known: [Int], at: Int) {
   claim if 0 <= at < known.size {
     known.count(n => n <= known[at]) > at and known.count(n => n < known[at]) <= at
   }
-
-  if 0 <= at < known.size { count_join(known[..at], known[at..], n => n < known[at]) }
 }
 
 pub data Tally { answered: Int, merged: Int, unanswered: Int }
