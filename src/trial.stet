@@ -106,6 +106,11 @@ fn Session.type_keys(edit self, edit ledger: Ledger, plan: Plan) -> Bool {
     last time_since returned now and end <= now
   }
 
+  claim if succeeds and result { ledger.typed_count == plan.keys.size }
+
+  // Only the build's going away can cut it short.
+  claim if succeeds and not result { last Pty.receive returned none }
+
   start = Clock.monotonic()
   var typed_at = List<Duration>()
   loop {
