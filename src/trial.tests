@@ -208,6 +208,38 @@ test "a redraw that could be for an earlier key is counted for that key alone" {
   expect try_build(steps, down_and_up).outcomes() == answered([480]) + unanswered(4)
 }
 
+// Its keys are due at 100, 160, 260 and 320 ms.
+const cursor_down_and_up = """
+  every 60ms
+  pause 100ms
+  ready
+    shows >
+  action down
+    press j 2 times
+    cursor at \{2,3..} 2
+  action up
+    press k 2 times
+    cursor at \{2,1..} 2
+  """
+
+test "a cursor that comes back where it was doesn't finish the keys that will return there" {
+  // This build hides the cursor as it works on one key, as Vim does, and shows it before moving it.
+  busy = each(0, 1)
+  var steps = List<ScriptStep>()
+  for index, (key, row) in [("j", 2), ("j", 3), ("k", 2), ("k", 1)] {
+    steps.push(:read_until(key))
+    if index == busy {
+      steps += [:stdout("\u{1b}[?25l"), :sleep(500ms), :stdout("\u{1b}[?25h")]
+    }
+
+    steps += [:sleep(50ms), :stdout("\u{1b}[{row};2H")]
+  }
+
+  trial = try_build(steps + [:sleep(1h)], cursor_down_and_up)
+  expect trial.outcomes().map(outcome => outcome.delays()?.completed.ms())
+    == if busy == 0 { [550, 540, 490, 480] } else { [50, 550, 500, 490] }
+}
+
 // Returns a plan that opens a line, takes these actions and then types.
 fn insert_after(actions: Str) -> Text {
   """
