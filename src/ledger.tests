@@ -144,7 +144,7 @@ test "matches a model of a busy editor" (costs: List<(u8, Bool)>) {
 
 // An action that moves a line at a time. For each key, it has the work that the editor does. Two
 // actions can describe the same screen in different words, as only one of them may name the row.
-data Move { is_down: Bool, names_row: Bool, proves_previous: Bool, work: List<u8> }
+data Move { is_down: Bool, names_row: Bool, proves_previous: Bool, flickers: Bool, work: List<u8> }
   where 1 <= work.size <= 4
 
 // Returns the keys of a plan that makes these moves from line 0, and the line after each key.
@@ -166,17 +166,21 @@ fn walk(moves: [Move]) -> (List<Key>, List<Int>) {
 }
 
 // The editor takes up to two seconds over a key, so keys run out of time. It writes something as it
-// starts on each, and then shows the line that it has moved to.
+// starts on each, and then shows the line that it has moved to. If it flickers, it first clears the
+// screen, and draws the old line again.
 test "each key gets its true delays, however the plan wanders" (first: Move, rest: List<Move>) {
   moves = [first] + rest
   (keys, lines) = walk(moves)
   var timeline: List<(Int, Event)> = [(0, :drawn(0, "line 0"))], expected = List<Outcome>()
   var free_at = 0, shown = "line 0"
-  for index, work in moves.flat_map(move => move.work) {
+  for index, (work, flickers) in moves.flat_map(
+    move => move.work.map(work => (work, move.flickers))
+  ) {
     due = keys[index].due.ms()
     started = max(free_at, due) + 1
     free_at = started + 1 + 8 * Int(work)
-    timeline += [(due, :typed(due)), (started, :drawn(started, shown))]
+    timeline += [(due, :typed(due)), (started, :drawn(started, if flickers { "" } else { shown }))]
+    if flickers { timeline.push((free_at, :drawn(free_at, shown))) }
     shown = "line {lines[index]}"
     timeline.push((free_at, :drawn(free_at, shown)))
     expected.push(
