@@ -4,9 +4,9 @@
 - **Does a redraw "show" an earlier key's change if that was on the screen already?** It's taken to,
   whenever a later key's change appears. That can leave the later key unanswered, but can't finish
   it early.
-- **What if a build draws one key's change, takes it away and draws it again?** The first time
-  counts as reaching that key, so the second can finish a later key that expects the same screen,
-  and too early. From outside, it looks just like a build that has handled both.
+- **What if a flicker looks just like the next keys' changes?** If one key opens a menu, the next
+  closes it and a third opens it, a build that wipes the menu and draws it again finishes those two
+  early. From outside, it looks just like a build that has handled them.
 
 ## Rules that always hold
 1. A stall can't hide my later waits, even when my plan comes back to a screen that it has already

@@ -37,6 +37,7 @@ pub type Ledger {
   waiting: List<Waiting> = [],
   overdue: Overdue = Overdue.new(),  // A redraw can still count for these, but can't finish them.
   progress: Size = 0,  // The build has moved past the keys before this one, finished or not.
+  settled: Screen,  // What was showing when it was last seen to reach a key, or had none to do.
 }
   claim @results.size == @keys.size and @overdue.end <= @typed_count <= @keys.size
   claim every key in @waiting {
@@ -67,10 +68,10 @@ spec fn is_waiting(waiting: [Waiting], index: Int) -> Bool {
 
 pub fn Ledger.new(keys: [Key], timeout: Duration, take screen: Screen) -> Ledger {
   claim result.keys == keys and result.timeout == timeout and result.screen == screen
-  claim result.typed_count == 0 and result.progress == 0
+  claim result.typed_count == 0 and result.progress == 0 and result.settled == screen
   claim every key in result.results { key.bytes == 0 }
 
-  Ledger { keys, timeout, screen, results: List.filled(keys.size, KeyResult {}) }
+  Ledger { keys, timeout, screen, settled: screen, results: List.filled(keys.size, KeyResult {}) }
 }
 
 // Returns when the last key that's still waiting runs out of time.
@@ -92,7 +93,7 @@ pub fn Ledger.note_typed(edit self, now: Duration) {
   claim every index, result_now in @results { result_now.outcome == (old @results)[index].outcome }
   claim every index, result_now in @results { result_now.bytes == (old @results)[index].bytes }
   claim @typed_count == old @typed_count + 1
-  claim @progress == old @progress and @screen == old @screen
+  claim @progress == old @progress and @screen == old @screen and @settled == old @settled
 
   @now = now
   index = @typed_count
@@ -153,6 +154,14 @@ spec fn is_in_reach(keys: [Key], next: Int, index: Int, screen: Screen) -> Bool 
   }
 }
 
+// Whether the screen may only be the settled one again, since that had this key's change too, and
+// this one doesn't show the end of each action that's on the way to the key.
+spec fn Ledger.is_repeat(self, index: Int, screen: Screen) -> Bool {
+  0 <= index < @keys.size
+    and @keys[index].change.is_on(@settled)
+    and not shows_ends(@keys, @progress, index, screen)
+}
+
 spec fn is_first_shown(keys: [Key], next: Int, index: Int, screen: Screen) -> Bool {
   every earlier, key in keys {
     if next <= earlier <= index { key.change.is_on(screen) == (earlier == index) }
@@ -182,6 +191,16 @@ pub fn Ledger.note_output(edit self, now: Duration, size: Size, screen: Screen?)
           or is_implied(old @results, @results, @keys, index))
     }
   }
+
+  // A build that draws its old screen again hasn't got to the later keys that come back to it.
+  claim every index in 0..@results.size {
+    if is_changed(old @results, @results, index) and screen is some(shown) {
+      not (old self).is_repeat(index, shown) or is_implied(old @results, @results, @keys, index)
+    }
+  }
+
+  claim @settled
+    == if @progress != old @progress or @progress == @typed_count { @screen } else { old @settled }
 
   // The last key that a redraw finishes is answered, and the others are merged.
   claim every index in 0..@results.size {
@@ -231,7 +250,8 @@ pub fn Ledger.note_output(edit self, now: Duration, size: Size, screen: Screen?)
         and (old self).is_open(index, now)
         and is_new(@keys[index], old @screen, shown)
         and (old self).is_first_in_line(index, now)
-        and is_in_reach(@keys, old @progress, index, shown) {
+        and is_in_reach(@keys, old @progress, index, shown)
+        and not (old self).is_repeat(index, shown) {
       is_changed(old @results, @results, index)
     }
   }
@@ -244,11 +264,14 @@ pub fn Ledger.note_output(edit self, now: Duration, size: Size, screen: Screen?)
   }
 
   @advance(now)
-  fresh = if screen is some(shown) { @find_appeared(shown) } else { [] }
+  progress_before = @progress
+  var fresh = if screen is some(shown) { @find_appeared(shown) } else { [] }
+  fresh = @without_repeats(fresh)
   prove every index in 0..@typed_count {
     if screen is some(shown)
         and (old self).is_open(index, now)
-        and is_new(@keys[index], old @screen, shown) {
+        and is_new(@keys[index], old @screen, shown)
+        and not (old self).is_repeat(index, shown) {
       fresh.has(index)
     }
   }
@@ -265,9 +288,11 @@ pub fn Ledger.note_output(edit self, now: Duration, size: Size, screen: Screen?)
     // If none is left, the oldest key's change was on the screen already, so it can't finish yet.
     counted = proved.last() else oldest
     prove every index in proved { is_new(@keys[index], old @screen, shown) }
+    prove every index in proved { not (old self).is_repeat(index, shown) }
     prove every index in 0..@typed_count {
       if (old self).is_open(index, now)
           and is_new(@keys[index], old @screen, shown)
+          and not (old self).is_repeat(index, shown)
           and (old self).is_first_in_line(index, now) {
         appeared.has(index) and index <= newest
       }
@@ -283,6 +308,8 @@ pub fn Ledger.note_output(edit self, now: Duration, size: Size, screen: Screen?)
     @results[charged].bytes += size
     prove is_charged(old @results, @results, charged, size)
   }
+
+  if @progress != progress_before or @progress == @typed_count { @settled = @screen }
 }
 
 // Moves on to the time of some output. The keys that have run out of time stop waiting, and the
@@ -319,7 +346,12 @@ fn keys_in_reach(keys: [Key], next: Size, newest: Size, screen: Screen) -> (Size
   }
 
   oldest = find_key(keys, next, newest, key => key.change.is_on(screen))
-  (oldest, find_key(keys, oldest, newest, key => key.ends_action and not key.change.is_on(screen)))
+  (oldest, find_unshown_end(keys, oldest, newest, screen))
+}
+
+// Returns the first key in from..to that ends an action and isn't shown, or else `to`.
+fn find_unshown_end(keys: [Key], from: Size, to: Size, screen: Screen) -> Size {
+  find_key(keys, from, to, key => key.ends_action and not key.change.is_on(screen))
 }
 
 // Returns the first key in from..to that passes the test, or else `to`.
@@ -359,6 +391,20 @@ fn Ledger.find_appeared(edit self, screen: Screen) -> List<Size> {
 
   @screen = screen
   appeared
+}
+
+// A busy build may hide its cursor or clear its screen, and then put back what was there. So a
+// change that was on the settled screen only counts if the actions before it are seen to have
+// ended.
+fn Ledger.without_repeats(self, appeared: [Size]) -> List<Size> {
+  proved require appeared.is_sorted() and every index in appeared { index < @keys.size }
+  claim result.is_sorted()
+  claim every index in result { appeared.has(index) and not @is_repeat(index, @screen) }
+  claim every index in appeared { result.has(index) or @is_repeat(index, @screen) }
+
+  newest = appeared.last() else return []
+  furthest = find_unshown_end(@keys, @progress, newest, @screen)
+  appeared.filter(index => index <= furthest or not @keys[index].change.is_on(@settled))
 }
 
 spec fn is_oldest(keys: [Key], among: [Size], index: Int) -> Bool {
