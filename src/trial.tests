@@ -280,6 +280,24 @@ test "a key whose change was there already still keeps its redraw from later act
     ] + answered([840, 810, 780, 500, 470, 440, 410])
 }
 
+test "a cursor after 19 doesn't finish the key that's to put it after 9" {
+  plan = """
+    every 10ms
+    timeout 5s
+    ready
+      shows >
+    action count down
+      press x 11 times
+      cursor after \{19,18..}
+    """
+  var steps = List<ScriptStep>()
+  for number in reverse 9..=19 {
+    steps += [:read_until("x"), :sleep(200ms), :stdout("\r\u{1b}[K{number}")]
+  }
+
+  expect try_build(steps, plan).outcomes() == answered(List.filled_by(11, key => 200 + 190 * key))
+}
+
 // Something that a build may do in place of answering.
 type Antic = stalls | draws | begins_update | ends_update | asks | floods
 
