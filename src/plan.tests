@@ -1,3 +1,5 @@
+import ./screen { drawn }
+
 const sample = """
   # Settings come first.
   size 100 30
@@ -100,4 +102,18 @@ test "a damaged plan is refused, or its keys are still in order" (position: u16,
   damaged[Int(position) % damaged.size] = byte
   plan = parse(damaged.utf8_lossy()) catch _ { return }
   expect plan.keys.map(key => key.due).is_sorted()
+}
+
+test "no condition takes one number for another" (wanted: u8, shown: u8) {
+  wording = each("shows", "row 1 shows", "cursor after")
+  label = each("", "n=")
+  plan = parse("ready\nshows x\naction a\npress a\n{wording} {wanted}")
+  for number in ["{wanted}", "{shown}", "{shown}{wanted}", "{wanted}{shown}"] {
+    expect plan.keys[0].change.is_on(drawn(label + number)) == (number == "{wanted}")
+  }
+}
+
+test "typed digits may follow a digit that was there" {
+  plan = parse("ready\nshows x\naction a\ntype 23\ncursor after \{typed}")
+  expect plan.keys[0].change.is_on(drawn("v12")) and plan.keys[1].change.is_on(drawn("v123"))
 }
