@@ -5,7 +5,7 @@ import ./screen { Position, Screen }
 pub type Condition =
   | shows(text: Text, row: Int?)
   | hides(text: Text, row: Int?)
-  | cursor_after(Text)
+  | cursor_after(text: Text, may_follow_digit: Bool)
   | cursor_at(Position)
 
 // A change has appeared when its conditions all hold, and didn't all hold on the screen before.
@@ -24,7 +24,7 @@ pub fn Change.has_appeared(self, before: Screen, after: Screen) -> Bool {
 // Returns the texts that have to be somewhere on the screen, which may wrap from row to row.
 pub fn Change.needed_texts(self) -> List<Text> {
   @conditions.filter_map(condition => match condition {
-    :shows(text, _) | :cursor_after(text) => text
+    :shows(text, _) | :cursor_after(text, _) => text
     :hides(_, _) | :cursor_at(_) => none
   })
 }
@@ -36,7 +36,7 @@ pub fn Condition.holds(self, screen: Screen) -> Bool {
   match self {
     :shows(text, row) => is_shown(screen, text, row)
     :hides(text, row) => not is_shown(screen, text, row)
-    :cursor_after(text) => screen.before_cursor() is some(before) and before.ends_with(text)
+    :cursor_after(text, may_follow_digit) => is_before_cursor(screen, text, may_follow_digit)
     :cursor_at(position) => screen.cursor == position
   }
 }
@@ -80,6 +80,15 @@ fn has_text(line: [u8], text: [u8]) -> Bool {
   }
 
   false
+}
+
+fn is_before_cursor(screen: Screen, text: Str, may_follow_digit: Bool) -> Bool {
+  left = screen.left_of_cursor() else return false
+  if text.size > left.size {
+    return screen.before_cursor() is some(all) and all.ends_with(text)
+  }
+
+  left.ends_with(text) and (may_follow_digit or not splits_number(left, left.size - text.size))
 }
 
 fn splits_number(line: [u8], at: Int) -> Bool {

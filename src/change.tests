@@ -18,7 +18,7 @@ test "a number only matches whole" {
 }
 
 test "the cursor proves a space, which changes no cell" {
-  expect holds(:cursor_after("a b ")) and not holds(:cursor_after("a b"))
+  expect holds(:cursor_after("a b ", false)) and not holds(:cursor_after("a b", false))
   expect holds(:cursor_at(Position { row: 2, column: 5 }))
   expect not holds(:cursor_at(Position { row: 5, column: 2 }))
 }

@@ -17,7 +17,7 @@ fn Need.condition(self) -> Condition {
     :shows(word) => :shows(word.text, none)
     :hides(word) => :hides(word.text, none)
     :top_hides(word) => :hides(word.text, 1)
-    :cursor_after(word) => :cursor_after(word.text)
+    :cursor_after(word) => :cursor_after(word.text, false)
     :cursor_on_top => :cursor_at(Position { row: 1, column: 1 })
   }
 }

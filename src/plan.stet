@@ -193,13 +193,13 @@ fn Section.change(self, lines: [Line], settings: Settings, index: Size, typed: S
   var conditions = List<Condition>()
   for line in lines {
     filled = Line { ..line, words: line.words.map(word => fill_in(word, index, typed)) }
-    conditions.push(filled.condition(settings))
+    conditions.push(filled.condition(settings, typed))
   }
 
   Change { conditions }
 }
 
-fn Line.condition(self, settings: Settings) -> Condition {
+fn Line.condition(self, settings: Settings, typed: Str) -> Condition {
   if @words.has("") { fail @error("empty text proves nothing") }
 
   match @words {
@@ -207,7 +207,9 @@ fn Line.condition(self, settings: Settings) -> Condition {
     ["hides", text] => :hides(text, none)
     ["row", row, "shows", text] => :shows(text, @number_up_to(row, settings.rows))
     ["row", row, "hides", text] => :hides(text, @number_up_to(row, settings.rows))
-    ["cursor", "after", text] => :cursor_after(text)
+    // Digits can be typed onto the end of a number that's already there.
+    ["cursor", "after", text] =>
+      :cursor_after(text, typed.get(0) is some('0'..='9') and text.starts_with(typed))
     ["cursor", "at", row, column] => :cursor_at(Position {
       row: @number_up_to(row, settings.rows),
       column: @number_up_to(column, settings.columns),

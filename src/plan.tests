@@ -37,7 +37,7 @@ test "keys are due at fixed times, with a pause around each action" {
 test "each key gets its own change" {
   plan = parse(sample)
   expect plan.ready.conditions == [:shows("notes.txt", none)]
-  expect plan.keys[1].change.conditions == [:cursor_after("a ")]
+  expect plan.keys[1].change.conditions == [:cursor_after("a ", false)]
   expect plan.keys[4].change.conditions
     == [:shows("line 57", 1), :cursor_at(Position { row: 1, column: 1 })]
   expect plan.keys.map(key => key.proves_previous) == [false, true, true, false, true, true]

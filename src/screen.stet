@@ -10,10 +10,15 @@ pub data Screen { rows: List<Text>, cursor: Position? }
 
 pub fn Screen.text(self) -> Text { @rows.map(row => row.trim_end()).join("\n").trim_end() }
 
+pub fn Screen.left_of_cursor(self) -> Text? {
+  cursor = try @cursor
+  unicode.truncate(@rows[cursor.row - 1], cursor.column - 1, ellipsis: "")
+}
+
 // Returns all that's above the cursor or to its left, as one line, so that text may wrap.
 pub fn Screen.before_cursor(self) -> Text? {
   cursor = try @cursor
-  left = unicode.truncate(@rows[cursor.row - 1], cursor.column - 1, ellipsis: "")
+  left = try @left_of_cursor()
   @rows[..cursor.row - 1].join("") + left
 }
 
