@@ -298,6 +298,24 @@ test "a cursor after 19 doesn't finish the key that's to put it after 9" {
   expect try_build(steps, plan).outcomes() == answered(List.filled_by(11, key => 200 + 190 * key))
 }
 
+test "a new line doesn't finish the spaces that wait to indent it" {
+  plan = """
+    every 10ms
+    pause 10ms
+    ready
+      shows >
+    action new line
+      press enter
+      cursor at 2 1
+    action indent
+      type "  "
+      cursor after \{typed}
+    """
+  steps: List<ScriptStep> = [:read_until("\r"), :sleep(200ms), :stdout("\r\n")]
+  expect try_build(steps + answer(" ", 200ms) + answer(" ", 200ms), plan).outcomes()
+    == answered([200, 390, 580])
+}
+
 // Something that a build may do in place of answering.
 type Antic = stalls | draws | begins_update | ends_update | asks | floods
 
