@@ -117,3 +117,16 @@ test "typed digits may follow a digit that was there" {
   plan = parse("ready\nshows x\naction a\ntype 23\ncursor after \{typed}")
   expect plan.keys[0].change.is_on(drawn("v12")) and plan.keys[1].change.is_on(drawn("v123"))
 }
+
+test "in a plain terminal, a typed key's change shows once it's drawn, and no sooner" (
+  is_space: [Bool; 12],
+) {
+  text = is_space.map(space => if space { " " } else { "a" }).join("")
+  keys = parse("ready\nshows x\naction a\ntype '{text}'\ncursor after \{typed}").keys
+  start = each("", ">", "\r\n", ">\r\n>")
+  for count in 0..=text.size {
+    screen = drawn(start + text[..count])
+    expect count == 0 or keys[count - 1].change.is_on(screen)
+    expect keys[count..].all(key => not key.change.is_on(screen))
+  }
+}
