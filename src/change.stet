@@ -85,6 +85,9 @@ fn has_text(line: [u8], text: [u8]) -> Bool {
 fn is_before_cursor(screen: Screen, text: Str, may_follow_digit: Bool) -> Bool {
   left = screen.left_of_cursor() else return false
   if text.size > left.size {
+    // Spaces alone can't be told from the blank end of the row above.
+    if text.is_blank() { return false }
+
     return screen.before_cursor() is some(all) and all.ends_with(text)
   }
 
