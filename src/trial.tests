@@ -316,6 +316,12 @@ test "a new line doesn't finish the spaces that wait to indent it" {
     == answered([200, 390, 580])
 }
 
+test "a key that's drawn in the last column is answered" {
+  columns = each(3, 4)
+  steps = answer("a", 5ms) + answer("b", 5ms) + answer("c", 5ms) + [:sleep(1h)]
+  expect try_build(steps, "size {columns} 5\n{typing}").outcomes() == answered([5, 5, 5])
+}
+
 // Something that a build may do in place of answering.
 type Antic = stalls | draws | begins_update | ends_update | asks | floods
 
