@@ -123,10 +123,11 @@ test "in a plain terminal, a typed key's change shows once it's drawn, and no so
 ) {
   text = is_space.map(space => if space { " " } else { "a" }).join("")
   keys = parse("ready\nshows x\naction a\ntype '{text}'\ncursor after \{typed}").keys
-  start = each("", ">", "\r\n", ">\r\n>")
+  start = each("", "\r\n") + ">".repeat(each(0..20))
   for count in 0..=text.size {
     screen = drawn(start + text[..count])
-    expect count == 0 or keys[count - 1].change.is_on(screen)
+    is_wrapped_space = text[..count].is_blank() and start.count(">") + count > 20
+    expect count == 0 or is_wrapped_space or keys[count - 1].change.is_on(screen)
     expect keys[count..].all(key => not key.change.is_on(screen))
   }
 }
