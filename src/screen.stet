@@ -6,13 +6,18 @@ import extra/tui
 pub data Position { row: Int, column: Int }
 
 // Each row is padded with spaces to the full width. The cursor is none while it's hidden.
-pub data Screen { rows: List<Text>, cursor: Position? }
+pub data Screen {
+  rows: List<Text>,
+  cursor: Position?,
+  is_about_to_wrap: Bool = false,  // The cursor is on the last column, which it has just filled.
+}
 
 pub fn Screen.text(self) -> Text { @rows.map(row => row.trim_end()).join("\n").trim_end() }
 
 pub fn Screen.left_of_cursor(self) -> Text? {
   cursor = try @cursor
-  unicode.truncate(@rows[cursor.row - 1], cursor.column - 1, ellipsis: "")
+  row = @rows[cursor.row - 1]
+  if @is_about_to_wrap { row } else { unicode.truncate(row, cursor.column - 1, ellipsis: "") }
 }
 
 // Returns all that's above the cursor or to its left, as one line, so that text may wrap.
@@ -63,7 +68,14 @@ pub fn Emulator.screen(self) -> Screen {
   Screen {
     rows: List.filled_by(frame.rows, row => unicode.pad_end(lines.get(row) else "", frame.columns)),
     cursor: frame.cursor.map(((column, row)) => Position { row: row + 1, column: column + 1 }),
+    is_about_to_wrap: frame.cursor?.0 == frame.columns - 1 and would_wrap(copy @pane),
   }
+}
+
+// A pane doesn't say whether it has filled the last column. So this cancels any half-read sequence
+// on a copy, writes a character there, and asks where the cursor went.
+fn would_wrap(take pane: tui.Pane) -> Bool {
+  not pane.push("\u{18}x\u{1b}[6n").ends_with(";{pane.columns}R")
 }
 
 // Returns the answers to the queries that the program has made since the last call.

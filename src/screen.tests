@@ -18,6 +18,13 @@ test "the text before the cursor keeps spaces, wide characters and wrapped rows"
   expect drawn("a\u{1b}[?25l").before_cursor() is none
 }
 
+test "the last column is before the cursor only if it has just been filled" {
+  row = "0123456789abcdefghij"
+  expect drawn(row + each("", "\u{1b}[3")).before_cursor() == row
+  expect drawn(row).cursor == Position { row: 1, column: 20 }
+  expect drawn(row + "\u{1b}[1;20H").before_cursor() == row[..19]
+}
+
 // A plan's rows are only checked against its `size`, so they have to stay on the screen.
 test "a build can't resize the screen, or move the cursor off it" {
   screen = drawn("\u{1b}" + each("[8;1;5t", "[?40h\u{1b}[?3h", "[99;99Hxy", "[99A", "[?1049h", "c"))
