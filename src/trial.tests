@@ -64,6 +64,17 @@ test "a synchronized update is complete when it ends" {
   expect trial.results[0].bytes == 17
 }
 
+test "a change isn't hidden by a synchronized update that begins right after it" {
+  trial = try_build([
+    :read_until("a"),
+    :sleep(2ms),
+    :stdout("a\u{1b}[?2026h"),
+    :sleep(200ms),
+    :stdout("\u{1b}[?2026l"),
+  ])
+  expect trial.results[0].outcome == :answered(after(2))
+}
+
 test "a build that hangs gets every key, and is given up on at the last one's timeout" {
   start = Clock.monotonic()
   expect try_build([:sleep(1h)]).outcomes() == [:unanswered, :unanswered, :unanswered]
