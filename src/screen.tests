@@ -39,6 +39,32 @@ test "a synchronized update shows only once it ends" {
   expect emulator.draw("\u{1b}[?2026l")?.text() == "one two"
 }
 
+table Output | text: Str {
+  letter     | "a"
+  begins     | "\u{1b}[?2026h"
+  ends       | "\u{1b}[?2026l"
+}
+
+test "the last screen is the one that a terminal shows, wherever a read ends" (
+  outputs: [Output; 6],
+) {
+  var all = "", written = "", shown = "", is_updating = false
+  for output in outputs {
+    all.add(output.text)
+    if output is :letter { written.add("a") } else { is_updating = output is :begins }
+    if not is_updating { shown = written }
+  }
+
+  for cut in 0..=all.size {
+    var emulator = Emulator.new(20, 3), last = ""
+    for piece in redraws(all[..cut]) + redraws(all[cut..]) {
+      last = emulator.draw(piece)?.text() else continue
+    }
+
+    expect last == shown
+  }
+}
+
 test "a query is answered once" {
   var emulator = Emulator.new(20, 3)
   _ = emulator.draw("ab\u{1b}[6n")
