@@ -21,7 +21,8 @@
 
 ## Other rules
 - A redraw is all the output that one wake-up finds, up to 64 KB, or one synchronized update. A
-  change that comes and goes within it was never visible, and doesn't count.
+  change that comes and goes within it was never visible, and doesn't count. While an update is
+  unfinished, the screen is what was drawn before it.
 - When several waiting keys expect the same change, one appearance proves only the oldest.
 - Once the build is seen to pass a key that has run out of time, that key's change is like any other
   output.

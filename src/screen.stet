@@ -37,22 +37,27 @@ pub fn Emulator.new(columns: tui.Dimension, rows: tui.Dimension) -> Emulator {
   Emulator { pane }
 }
 
+const start_of_update = "\u{1b}[?2026h"
 const end_of_update = "\u{1b}[?2026l"
 
-// Splits output after each synchronized update. Otherwise a finished update would stay hidden
-// whenever the start of the next one was read along with it.
+// Splits output after each synchronized update, and before one that isn't finished. Otherwise
+// what's on show would stay hidden whenever the start of an update was read along with it.
 pub fn redraws(output: [u8]) -> List<[u8]> {
   claim result.flat_map(piece => piece) == output
 
   var pieces = List<[u8]>(), start = 0
   while start < output.size {
-    marker = output[start..].find_bytes(end_of_update)
-    end = if marker is some(at) { start + at + end_of_update.size } else { output.size }
+    end = start + first_redraw_size(output[start..])
     pieces.push(output[start..end])
     start = end
   }
 
   pieces
+}
+
+fn first_redraw_size(output: [u8]) -> Size {
+  if output.find_bytes(end_of_update) is some(at) { return at + end_of_update.size }
+  if output.find_bytes(start_of_update) is some(at) and at > 0 { at } else { output.size }
 }
 
 // Returns the screen after this output, or none in the middle of a synchronized update, which a
