@@ -84,6 +84,7 @@ test "an action needs keys that a terminal can send" {
   expect action_mistake("type 'a\tb'") == "4: use `press` for a key such as enter"
   expect action_mistake("press pgdn").starts_with(`4: "pgdn" isn't a key`)
   expect action_mistake("press cmd+s") == "4: a terminal can't send cmd+s"
+  expect action_mistake("press f24") == "4: a terminal can't send f24"
   expect action_mistake("press a 0 times").starts_with(`4: "0" isn't a number`)
 }
 
