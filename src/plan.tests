@@ -1,4 +1,4 @@
-import ./screen { drawn }
+import ./screen { Emulator, drawn }
 
 const sample = """
   # Settings come first.
@@ -86,6 +86,21 @@ test "an action needs keys that a terminal can send" {
   expect action_mistake("press cmd+s") == "4: a terminal can't send cmd+s"
   expect action_mistake("press f24") == "4: a terminal can't send f24"
   expect action_mistake("press a 0 times").starts_with(`4: "0" isn't a number`)
+}
+
+test "every key that a plan accepts sends something" {
+  named = "enter tab backspace esc space up down left right home end pageup pagedown insert delete"
+  names =
+    "a A 1 + é {named}".words().map(name => Text(name)) + List.filled_by(40, number => "f{number}")
+  modifier = each("", "ctrl+", "alt+", "shift+", "ctrl+alt+shift+", "cmd+")
+  for name in names {
+    plan = parse("ready\nshows x\naction a\npress {modifier}{name}\nshows a") catch _ {
+      expect modifier == "cmd+" or name.starts_with("f")
+      continue
+    }
+
+    expect not Emulator.new(80, 24).encode(plan.keys[0].strokes[0]).is_empty()
+  }
 }
 
 test "a change that could prove nothing is refused" {
