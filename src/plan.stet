@@ -3,7 +3,7 @@ import shlex
 import time
 import extra/tui { Dimension, Keystroke }
 import ./change { Change, Condition, fill_in }
-import ./screen { Position }
+import ./screen { Position, can_send }
 
 pub data Plan {
   settings: Settings,
@@ -178,7 +178,7 @@ fn Line.chord(self, names: [Text]) -> Press {
   for name in names {
     stroke = Keystroke.read(name)
       else fail @error("\"{name}\" isn't a key, such as x, enter, pagedown or ctrl+f")
-    if stroke.mods.has_super { fail @error("a terminal can't send {name}") }
+    if not can_send(stroke) { fail @error("a terminal can't send {name}") }
     strokes.push(stroke)
   }
 

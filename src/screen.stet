@@ -90,3 +90,5 @@ pub fn Emulator.take_replies(edit self) -> List<u8> { replace(edit @replies, [])
 pub fn Emulator.encode(self, stroke: tui.Keystroke) -> List<u8> {
   @pane.encode_event(:key(stroke.key, stroke.mods), 0, 0)
 }
+
+pub fn can_send(stroke: tui.Keystroke) -> Bool { not Emulator.new(1, 1).encode(stroke).is_empty() }
