@@ -166,7 +166,7 @@ test "keys that the build has been seen to pass don't take a later key's redraw"
 }
 
 test "a build that exits after its last key has run out of time didn't end early" {
-  steps: List<ScriptStep> = [show_line(1), :sleep(1900ms), :stdout("\rbye   ")]
+  steps: List<ScriptStep> = [show_line(1), :sleep(1900ms)] + each([:stdout("\rbye   ")], [])
   trial = try_build(steps, "pause 1s\ntimeout 100ms\n{down_only}")
   expect trial.outcomes() == unanswered(3) and trial.early_end is none
 }
