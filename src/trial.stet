@@ -108,8 +108,11 @@ fn Session.type_keys(edit self, edit ledger: Ledger, plan: Plan) -> Bool {
 
   claim if succeeds and result { ledger.typed_count == plan.keys.size }
 
-  // Only the build's going away can cut it short.
+  // Only the build's going away can cut it short, and only while a key is to come or has time left.
   claim if succeeds and not result { last Pty.receive returned none }
+  claim if succeeds and not result and Session.press.calls.size == plan.keys.size {
+    ledger.deadline() is some(end) and last time_since returned now and now < end
+  }
 
   start = Clock.monotonic()
   var typed_at = List<Duration>()
