@@ -128,8 +128,9 @@ fn Session.type_keys(edit self, edit ledger: Ledger, plan: Plan) -> Bool {
     left = wake - time_since(start)
     if left <= 0s and next is none { return true }
 
-    output = @pty.receive(max(left, 0s)) else return next is none and ledger.deadline() is none
+    received = @pty.receive(max(left, 0s))
     now = time_since(start)
+    output = received else return next is none and (ledger.deadline() else now) <= now
     for index, piece in redraws(output) {
       invariant typed_at.size == Session.press.calls.size and typed_at.size <= plan.keys.size
 
