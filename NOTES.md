@@ -1,12 +1,22 @@
 # Notes
 
 ## Open questions
+- **May the tool hold keys back while a build has the echo on?** Today it switches the echo off and
+  types on schedule, which makes a Readline program stop drawing for the rest of the trial. Holding
+  the keys would measure it correctly, but no key would reach a command that leaves the echo on.
+- **Is rule 3 kept closely enough?** A build that switches the echo on between a key being typed and
+  the kernel taking it in gets that key echoed (see README.md). Linux's EXTPROC mode should stop all
+  echo, but the tool would then have to do line editing and Ctrl-C itself.
+- **Should a baseline that answers none of an action's keys allow a pass?** Today the candidate is
+  called faster, however slow it is, and even if the fault was the plan's. It could be "can't tell".
+- **Should an animation count as a first response?** It does, so a candidate that drops a spinner
+  can fail on that row alone, though it completes every key sooner.
+- **Should a later action wait for the one before to be seen to end?** It doesn't, so one dropped or
+  slow key doesn't spoil the rest. But a screen on the way can then finish a later key too early
+  (see README.md). Waiting wouldn't help where a flicker looks just like the next keys' changes.
 - **Does a redraw "show" an earlier key's change if that was on the screen already?** It's taken to,
   whenever a later key's change appears. That can leave the later key unanswered, but can't finish
   it early.
-- **What if a flicker looks just like the next keys' changes?** If one key opens a menu, the next
-  closes it and a third opens it, a build that wipes the menu and draws it again finishes those two
-  early. From outside, it looks just like a build that has handled them.
 
 ## Rules that always hold
 1. A stall can't hide my later waits, even when my plan comes back to a screen that it has already
@@ -37,6 +47,8 @@
   same action unanswered in their median trial, or if even a clean split of the trials could be
   chance. A real slowdown elsewhere still exits with 1.
 - A build that never gets ready ends the run with 2, and its screen is shown.
+- Keys are sent as a plain xterm sends them, so `ctrl+enter` is `enter`, and `alt+X` means `alt+x`.
+  A key that would send nothing, such as `f21`, is refused.
 - A build gets `TERM=xterm-256color` and no `COLUMNS` or `LINES`, and its terminal queries are
   answered. After a trial it gets SIGHUP, and within a second it's killed with all that it started.
 - The same measurements always get the same verdict.
