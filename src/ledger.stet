@@ -351,6 +351,8 @@ fn keys_in_reach(keys: [Key], next: Size, newest: Size, screen: Screen) -> (Size
 
 // Returns the first key in from..to that ends an action and isn't shown, or else `to`.
 fn find_unshown_end(keys: [Key], from: Size, to: Size, screen: Screen) -> Size {
+  claim every index in 0..=to { (index <= result) == shows_ends(keys, from, index, screen) }
+
   find_key(keys, from, to, key => key.ends_action and not key.change.is_on(screen))
 }
 
