@@ -4,15 +4,23 @@ import os
 import subprocess
 
 
-def measure(plan, baseline, candidate):
-    """Returns the rows for each build's keys in one trial."""
+def run_once(plan, baseline, candidate):
+    """Runs one trial of each build, and asks for the CSV."""
     with open("plan", "w") as file:
         file.write(plan)
     command = [os.environ["PROGRAM"], "plan", baseline, candidate, "--trials=1", "--csv"]
-    run = subprocess.run(command, capture_output=True, text=True, timeout=120)
+    return subprocess.run(command, capture_output=True, text=True, timeout=120)
+
+
+def rows_by_build(run):
     rows = list(csv.DictReader(run.stdout.splitlines()))
     assert rows, run
     return [[row for row in rows if row["build"] == build] for build in ("baseline", "candidate")]
+
+
+def measure(plan, baseline, candidate):
+    """Returns the rows for each build's keys in one trial."""
+    return rows_by_build(run_once(plan, baseline, candidate))
 
 
 def column(rows, name):
