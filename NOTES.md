@@ -4,9 +4,6 @@
 - **May the tool hold keys back while a build has the echo on?** Today it switches the echo off and
   types on schedule, which makes a Readline program stop drawing for the rest of the trial. Holding
   the keys would measure it correctly, but no key would reach a command that leaves the echo on.
-- **Is rule 3 kept closely enough?** A build that switches the echo on between a key being typed and
-  the kernel taking it in gets that key echoed (see README.md). Linux's EXTPROC mode should stop all
-  echo, but the tool would then have to do line editing and Ctrl-C itself.
 - **Should a baseline that answers none of an action's keys allow a pass?** Today the candidate is
   called faster, however slow it is, and even if the fault was the plan's. It could be "can't tell".
 - **Should an animation count as a first response?** It does, so a candidate that drops a spinner
@@ -23,7 +20,8 @@
    shown: keys are typed on a fixed schedule, each delay is counted from when its key was due, and a
    redraw counts for the earlier key, by the rule in README.md.
 2. No key goes missing: each is counted once, as answered, merged or unanswered.
-3. The terminal's own echo never counts as the program's response.
+3. The terminal's own echo never counts as the program's response. Where the tool can't tell the
+   two apart, it refuses the run, by the rule and within the limits in README.md.
 4. A key isn't called finished without proof: the screen has to change after it was typed.
 5. Dropping slow keys can't make a build look faster: an unanswered key ranks as slower than any
    other.

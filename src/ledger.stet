@@ -36,7 +36,7 @@ pub type Ledger {
   pub readonly typed_count: Size = 0,
   waiting: List<Waiting> = [],
   overdue: Overdue = Overdue.new(),  // A redraw can still count for these, but can't finish them.
-  progress: Size = 0,  // The build has moved past the keys before this one, finished or not.
+  pub readonly progress: Size = 0,  // The build has passed the keys before this, finished or not.
   settled: Screen,  // What was showing when it was last seen to reach a key, or had none to do.
 }
   claim @results.size == @keys.size and @overdue.end <= @typed_count <= @keys.size

@@ -1,6 +1,7 @@
 // These tests run the real main on a simulated machine, where each build plays a script.
 import exec { Script, ScriptStep }
 import sim
+import tasks
 import server/scenarios { CommandResult, run_command, write_file }
 
 with scenarios
@@ -158,6 +159,26 @@ test "a bad plan or option is refused before any build runs" {
     expect run_command("plan quick ''") == trouble("the candidate failed: its command is empty")
     expect run_command("plan quick slow -n 0").exit_code == 2
     expect Exec.calls.is_empty()
+  })
+}
+
+test "a run is refused if a build's output can't be told from the echo" {
+  option = each("", "--csv")
+  with_tool(() => {
+    // The echo is on from the moment that the candidate starts, whatever the tool does.
+    (result, _) = tasks.race(
+      () => run_command("plan slow quick {option}"),
+      () => {
+        while tasks.sleep(1ms) is :woke {
+          if Exec.calls.size == 2 { Exec.terminal = exec.TerminalModes {} }
+        }
+      },
+    )
+
+    expect result == trouble(
+      "the candidate failed: its terminal may have echoed keys, since the echo came on "
+        + "while they were on their way"
+    )
   })
 }
 

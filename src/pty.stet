@@ -3,12 +3,14 @@ import error
 import exec
 import net
 import tasks
+import ./echo { Reading, Watch }
 import ./plan { Settings }
 
 // Reading no more than this at a time keeps a flood of output from holding up the next key.
 const max_read_bytes = 65_536
 
 // A read can't wait for room to write as well, so input that didn't fit is tried again this often.
+// The echo is looked at as often while there's a risk of it.
 const retry_interval = 1ms
 
 const echo_flags: [exec.TerminalFlag] = [:echo, :echonl]
@@ -17,6 +19,7 @@ pub type Pty {
   child: exec.Child,
   master: net.ConnId,
   unsent: List<u8> = [],
+  watch: Watch = Watch.new(),
   pub readonly had_echo_on: Bool = false,
 }
 
@@ -66,16 +69,42 @@ pub fn Pty.send(edit self, bytes: [u8]) {
   if @unsent.is_empty() { return }
 
   // An echo would come back among the build's output, where nothing could tell the two apart.
-  if is_echoing(@master) {
+  was_echoing = is_echoing(@master)
+  if was_echoing {
     @had_echo_on = true
+    @watch.note_echo_on()
     switch_echo_off(@master)
     if is_echoing(@master) { return }
   }
 
   match Net.write_some(@master, @unsent) {
-    :sent(count) => @unsent.remove_range(0, count)
+    :sent(count) => {
+      @watch.note_sent(@unsent[..count], was_echoing, Clock.monotonic())
+      @unsent.remove_range(0, count)
+    }
     :closed => @unsent.clear()  // The next read reports it.
     :secured => panic("a terminal has no TLS")
+  }
+}
+
+// Returns how many bytes `send` has been given.
+pub fn Pty.input_size(self) -> Size { @watch.sent_count + @unsent.size }
+
+// Fails if the output that has just been received can't be told from the echo. The build is known
+// to have read the first `handled` bytes of its input.
+pub fn Pty.rule_out_echo(edit self, output: [u8], handled: Size) {
+  @watch.note_handled(handled)
+  reading = Reading {
+    output,
+    is_all: output.size < max_read_bytes,
+    is_echo_on: is_echoing(@master),
+    at: Clock.monotonic(),
+  }
+
+  if @watch.suspects_echo(reading) {
+    fail error.other(
+      "its terminal may have echoed keys, since the echo came on while they were on their way"
+    )
   }
 }
 
@@ -104,7 +133,8 @@ fn read_modes(master: net.ConnId) -> exec.TerminalModes {
 pub fn Pty.receive(self, limit: Duration) -> List<u8>? {
   claim before Timer.sleep(time) { time <= limit }
 
-  wait = if @unsent.is_empty() { limit } else { min(limit, retry_interval) }
+  is_idle = @unsent.is_empty() and not @watch.has_risk()
+  wait = if is_idle { limit } else { min(limit, retry_interval) }
   var output = List<u8>()
 
   // Unlike a task's sleep, a Timer's isn't rounded up to a millisecond.

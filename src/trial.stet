@@ -14,7 +14,14 @@ pub data Trial {
 pub data NotReady { why: Text, screen: Text }
 
 // `screen` is only kept until the build is ready, when the ledger takes it over.
-type Session { pty: Pty, emulator: Emulator, screen: Screen, read_lag: Duration = 0s }
+type Session {
+  pty: Pty,
+  emulator: Emulator,
+  screen: Screen,
+  read_lag: Duration = 0s,
+  // How much input there was with no key typed, with one, and so on.
+  input_sizes: List<Size> = [0],
+}
 
 pub fn run(command: [Text], plan: Plan) -> Trial {
   claim if succeeds { result.results.size == plan.keys.size }
@@ -99,6 +106,11 @@ fn Session.type_keys(edit self, edit ledger: Ledger, plan: Plan) -> Bool {
     after Ledger.note_typed(_, _) returned _ { Pty.receive called }
   }
 
+  // No output is judged until it has been checked for the echo.
+  claim before Ledger.note_output(_, _, _, _) {
+    after Pty.receive(_, _) returned _ { Pty.rule_out_echo returned _ }
+  }
+
   claim if succeeds and result { Session.press.calls.size == plan.keys.size }
 
   // The trial isn't called complete while a key still has time to finish.
@@ -131,6 +143,7 @@ fn Session.type_keys(edit self, edit ledger: Ledger, plan: Plan) -> Bool {
     received = @pty.receive(max(left, 0s))
     now = time_since(start)
     output = received else return next is none and (ledger.deadline() else now) <= now
+    @pty.rule_out_echo(output, @input_sizes[ledger.progress])
     for index, piece in redraws(output) {
       invariant typed_at.size == Session.press.calls.size and typed_at.size <= plan.keys.size
 
@@ -167,6 +180,7 @@ fn Session.type_due_keys(
 
 fn Session.press(edit self, key: Key) {
   @pty.send(key.strokes.flat_map(stroke => @emulator.encode(stroke)))
+  @input_sizes.push(@pty.input_size())
 }
 
 fn time_since(start: MonotonicTime) -> Duration { Clock.monotonic() - start }

@@ -93,8 +93,10 @@ def test_no_key_is_answered_by_its_echo_at_any_pace():
 
 
 def test_no_key_is_answered_by_an_echo_that_goes_on_and_off():
-    flickers = "while True: switch(termios.ECHO, True); switch(termios.ECHO, False)"
-    expect_no_echo_counted(pressing("x", 1000, "every 1ms\ntimeout 50ms"), prompting(flickers))
+    on, off = "switch(termios.ECHO, True)", "switch(termios.ECHO, False)"
+    for loop in [f"{on}; {off}", f"{on}; time.sleep(0.0001); {off}; time.sleep(0.0005)"]:
+        plan = pressing("x", 1000, "every 1ms\ntimeout 50ms")
+        expect_no_echo_counted(plan, prompting(f"while True: {loop}"))
 
 
 def test_no_kind_of_unread_key_is_answered_by_its_echo():
