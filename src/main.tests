@@ -147,6 +147,73 @@ test "the exit code gives the verdict" {
   })
 }
 
+const down = """
+  every 50ms
+  pause 50ms
+  timeout 500ms
+  ready
+    shows "line 1"
+  action down
+    press j 3 times
+    shows "line \{2,3..}"
+  """
+
+const up = """
+
+  action up
+    press k 2 times
+    shows "up \{1,2..}"
+  """
+
+// Makes a build that takes this many milliseconds over each of the first j keys, and then over each
+// of the first k keys. It ignores the rest.
+fn add_editor(name: Str, downs: [Int], ups: [Int] = []) {
+  var steps: List<ScriptStep> = [:stdout("line 1")]
+  for index, cost in downs {
+    steps += [:read_until("j"), :sleep(cost * 1ms), :stdout("\rline {index + 2}")]
+  }
+
+  for index, cost in ups {
+    steps += [:read_until("k"), :sleep(cost * 1ms), :stdout("\r\nup {index + 1}")]
+  }
+
+  Exec.register(name, Script { steps: steps + [:sleep(1h)] })
+}
+
+const no_baseline =
+  "Can't tell: the baseline answered none of an action's keys. Check the plan or raise the timeout."
+
+test "a baseline that answers none of an action's keys leaves nothing to compare with" {
+  with_tool(() => {
+    write_file("plan", down)
+    add_editor("ignores", [])
+    add_editor("crawls", [150, 150, 150])
+    result = run_command("plan ignores crawls")
+    expect result.exit_code == 3
+    expect result.stdout.ends_with("\n{no_baseline}\n  down\n")
+    expect run_command("plan ignores crawls --csv").exit_code == 3
+    expect run_command("plan crawls ignores").exit_code == 1
+  })
+}
+
+test "a slowdown in another action is still a slowdown" {
+  with_tool(() => {
+    write_file("plan", down + up)
+    add_editor("old", [], [1, 1])
+    add_editor("new", [1, 1, 1], [30, 30])
+    expect run_command("plan old new").exit_code == 1
+  })
+}
+
+test "a baseline that answers some of an action's keys is compared" {
+  with_tool(() => {
+    write_file("plan", down)
+    add_editor("old", [30, 30])
+    add_editor("new", [1, 1, 1])
+    expect run_command("plan old new").exit_code == 0
+  })
+}
+
 fn trouble(message: Str) -> CommandResult {
   CommandResult { exit_code: 2, stderr: "keylag: {message}\n" }
 }
