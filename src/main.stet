@@ -53,7 +53,7 @@ fn run(options: Options) -> u8 {
   })
 
   rows = verdict.compare(schedule, trials)
-  conclusion = verdict.decide(rows, trials)
+  conclusion = verdict.decide(schedule, rows, trials)
   io.write_stdout(
     if options.csv {
       key_log.text(schedule, trials)

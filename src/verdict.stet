@@ -134,7 +134,14 @@ pub table Verdict | exit_code: u8 | text: Str {
   too_few_trials  | 3             | "Can't tell: there were too few trials. Raise --trials."
 }
 
-pub fn decide(rows: [Row], trials: Both<List<Trial>>) -> Verdict {
+// Whether at least half of the trials finished one of the action's keys.
+spec fn has_delays(plan: Plan, trials: [Trial], action: Size) -> Bool {
+  2 * trials.count(
+    trial => of_action(plan, trial, action).any(key => key.outcome is not :unanswered)
+  ) >= trials.size
+}
+
+pub fn decide(plan: Plan, rows: [Row], trials: Both<List<Trial>>) -> Verdict {
   claim (result is :slower)
     == rows.any(row => row.measure is not :bytes and row.difference is :higher)
 
@@ -144,6 +151,11 @@ pub fn decide(rows: [Row], trials: Both<List<Trial>>) -> Verdict {
       and rows.all(row => row.medians.baseline is not none or row.medians.candidate is not none)
       and trials.baseline.all(trial => trial.early_end is none)
       and trials.candidate.all(trial => trial.early_end is none)
+  }
+
+  // A pass had something of the baseline's to compare with, for every action.
+  claim if result.exit_code == 0 {
+    every action in 0..plan.actions.size { has_delays(plan, trials.baseline, action) }
   }
 
   if rows.any(row => row.is_slowdown()) { return :slower }

@@ -32,9 +32,13 @@ fn steady(count: Size = 10) -> List<Trial> {
 // Returns the verdict, and the measures that differ.
 fn judged(baseline: List<Trial>, candidate: List<Trial>) -> (Verdict, List<Text>) {
   trials = Both { baseline, candidate }
-  rows = compare(parse(two_actions), trials)
+  plan = parse(two_actions)
+  rows = compare(plan, trials)
   differing = rows.filter(row => row.difference is :higher | :lower)
-  (decide(rows, trials), differing.map(row => "{row.action} {row.measure.name} {row.difference}"))
+  (
+    decide(plan, rows, trials),
+    differing.map(row => "{row.action} {row.measure.name} {row.difference}"),
+  )
 }
 
 test "equal builds pass" { expect judged(steady(), steady()) == (:no_slowdown, []) }
