@@ -4,8 +4,6 @@
 - **May the tool hold keys back while a build has the echo on?** Today it switches the echo off and
   types on schedule, which makes a Readline program stop drawing for the rest of the trial. Holding
   the keys would measure it correctly, but no key would reach a command that leaves the echo on.
-- **Should a baseline that answers none of an action's keys allow a pass?** Today the candidate is
-  called faster, however slow it is, and even if the fault was the plan's. It could be "can't tell".
 - **Should an animation count as a first response?** It does, so a candidate that drops a spinner
   can fail on that row alone, though it completes every key sooner.
 - **Should a later action wait for the one before to be seen to end?** It doesn't, so one dropped or
@@ -26,6 +24,7 @@
 5. Dropping slow keys can't make a build look faster: an unanswered key ranks as slower than any
    other.
 6. Noise isn't called a slowdown, and too little data isn't called a pass.
+7. A run with nothing to compare the candidate with is never a pass.
 
 ## Other rules
 - A redraw is all the output that one wake-up finds, up to 64 KB, or one synchronized update. A
@@ -42,8 +41,10 @@
 - Any real slowdown fails the comparison, however small. More unanswered keys are a slowdown, and
   more bytes aren't.
 - The tool can't tell if a build ended before its keys were done, if both builds leave keys of the
-  same action unanswered in their median trial, or if even a clean split of the trials could be
-  chance. A real slowdown elsewhere still exits with 1.
+  same action unanswered in their median trial, if the baseline's leaves all of an action's keys
+  unanswered, or if even a clean split of the trials could be chance. The report gives the first of
+  these that applies. A real slowdown elsewhere still exits with 1.
+- Of two middle trials, the median is the one with the lower value.
 - A build that never gets ready ends the run with 2, and its screen is shown.
 - Keys are sent as a plain xterm sends them, so `ctrl+enter` is `enter`, and `alt+X` means `alt+x`.
   A key that would send nothing, such as `f21`, is refused.

@@ -196,6 +196,18 @@ test "a baseline that answers none of an action's keys leaves nothing to compare
   })
 }
 
+test "the report names just the actions that the baseline left unanswered" {
+  with_tool(() => {
+    write_file("plan", down + up)
+    add_editor("ignores", [])
+    add_editor("only_up", [], [1, 1])
+    add_editor("both", [1, 1, 1], [1, 1])
+    expect run_command("plan ignores both").stdout.ends_with("\n{no_baseline}\n  down\n  up\n")
+    expect run_command("plan only_up both").stdout.ends_with("\n{no_baseline}\n  down\n")
+    expect run_command("plan ignores only_up").stdout.ends_with("unanswered. Check the plan.\n")
+  })
+}
+
 test "a slowdown in another action is still a slowdown" {
   with_tool(() => {
     write_file("plan", down + up)

@@ -7,7 +7,7 @@ import ./plan { Plan }
 import ./resample { Change }
 import ./summary { Percent, Quantity, percentile, tally }
 import ./trial { Trial }
-import ./verdict { Row, Verdict }
+import ./verdict { Row, Verdict, unanswered_actions }
 
 table Column | percent: Percent {
   p50        | 50
@@ -30,6 +30,12 @@ pub fn text(plan: Plan, trials: Both<List<Trial>>, rows: [Row], verdict: Verdict
   }
 
   report.add("{lateness(trials)}{verdict.text}\n")
+  if verdict is :no_baseline {
+    for action in unanswered_actions(plan, trials.baseline) {
+      report.add("  {action_name(plan, action)}\n")
+    }
+  }
+
   for action in 0..plan.actions.size {
     slower = rows.filter(row => row.action == action and row.is_slowdown())
     if slower.is_empty() { continue }

@@ -131,14 +131,48 @@ pub table Verdict | exit_code: u8 | text: Str {
   slower          | 1             | "The candidate is slower."
   ended_early     | 3             | "Can't tell: a build ended before its keys were done."
   unmeasured      | 3             | "Can't tell: both builds left keys unanswered. Check the plan."
+  no_baseline     | 3             | no_baseline_text
   too_few_trials  | 3             | "Can't tell: there were too few trials. Raise --trials."
+}
+
+const no_baseline_text =
+  "Can't tell: the baseline answered none of an action's keys. Check the plan or raise the timeout."
+
+// Returns the actions whose keys are all unanswered in the median trial.
+pub fn unanswered_actions(plan: Plan, trials: [Trial]) -> List<Size> {
+  claim every action in 0..plan.actions.size {
+    result.has(action) != has_delays(plan, trials, action)
+  }
+
+  var actions = List<Size>()
+  for action in 0..plan.actions.size {
+    if is_unanswered(plan, trials, action) { actions.push(action) }
+  }
+
+  actions
+}
+
+// Of two middle trials, the median is the one with fewer unanswered keys, as in a row.
+fn is_unanswered(plan: Plan, trials: [Trial], action: Size) -> Bool {
+  claim result != has_delays(plan, trials, action)
+
+  var blank = 0
+  for at, trial in trials {
+    invariant blank == at - count_with_delays(plan, trials[..at], action)
+
+    if of_action(plan, trial, action).all(key => key.outcome is :unanswered) { blank += 1 }
+  }
+
+  2 * blank > trials.size
 }
 
 // Whether at least half of the trials finished one of the action's keys.
 spec fn has_delays(plan: Plan, trials: [Trial], action: Size) -> Bool {
-  2 * trials.count(
-    trial => of_action(plan, trial, action).any(key => key.outcome is not :unanswered)
-  ) >= trials.size
+  2 * count_with_delays(plan, trials, action) >= trials.size
+}
+
+spec fn count_with_delays(plan: Plan, trials: [Trial], action: Size) -> Int {
+  trials.count(trial => of_action(plan, trial, action).any(key => key.outcome is not :unanswered))
 }
 
 pub fn decide(plan: Plan, rows: [Row], trials: Both<List<Trial>>) -> Verdict {
@@ -161,6 +195,7 @@ pub fn decide(plan: Plan, rows: [Row], trials: Both<List<Trial>>) -> Verdict {
   if rows.any(row => row.is_slowdown()) { return :slower }
   if ended_early(trials.baseline) or ended_early(trials.candidate) { return :ended_early }
   if rows.any(row => row.is_unmeasured()) { return :unmeasured }
+  if not unanswered_actions(plan, trials.baseline).is_empty() { return :no_baseline }
   if rows.any(row => row.difference is :too_few_trials) { return :too_few_trials }
   :no_slowdown
 }

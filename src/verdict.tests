@@ -83,6 +83,24 @@ test "missing evidence isn't a pass" {
   expect judged(steady(), crashed).0 == :ended_early
 }
 
+test "the baseline's median trial decides whether there's anything to compare with" {
+  (count, blank) = (each(9, 10), each(4, 5, 6))
+  var baseline = steady(count)
+  for edit trial in baseline[..blank] { trial.results[0].outcome = :unanswered }
+
+  rows = compare(parse(two_actions), Both { baseline, candidate: steady(count) })
+  is_blank = rows.any(row => row.measure is :unanswered and row.medians.baseline == 1)
+  expect is_blank == (2 * blank > count)
+  expect judged(baseline, steady(count)).0 == if is_blank { :no_baseline } else { :no_slowdown }
+}
+
+test "an early end is a better reason than a silent baseline, and too few trials a worse one" {
+  var deaf = trials_with(trial => trial.results[0].outcome = :unanswered, 3)
+  expect judged(deaf, steady(3)).0 == :no_baseline
+  deaf[0].early_end = "signal 11"
+  expect judged(deaf, steady(3)).0 == :ended_early
+}
+
 test "a single trial gets no interval, which would look exact" {
   rows = compare(parse(two_actions), Both { baseline: steady(1), candidate: steady(1) })
   expect rows.all(row => row.change is none)
