@@ -241,6 +241,18 @@ test "a bad plan or option is refused before any build runs" {
   })
 }
 
+test "a plan that's past a limit is refused before any build runs" {
+  with_tool(() => {
+    for size in ["1001 24", "80 1001"] {
+      write_file("plan", "size {size}\n{down}")
+      expect run_command("plan quick slow")
+        == trouble(`plan:1: "1001" isn't a number from 1 to 1000`)
+    }
+
+    expect Exec.calls.is_empty()
+  })
+}
+
 test "a run is refused if a build's output can't be told from the echo" {
   option = each("", "--csv")
   with_tool(() => {

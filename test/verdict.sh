@@ -9,7 +9,7 @@ expect_exit() {
   expected=$1
   shift
   code=0
-  "$PROGRAM" "$@" > out || code=$?
+  "$PROGRAM" "$@" > out 2>&1 || code=$?
   [ "$code" = "$expected" ] || { echo "expected exit code $expected, got $code"; cat out; exit 1; }
 }
 
@@ -34,6 +34,12 @@ printf 'size 160 50\ntimeout 10ms\nstartup 60s\nready\nshows y\naction a\npress 
 flood="yes '$(printf 'y\033[?2026l')'"
 expect_exit 3 plan "$flood" "$flood" --trials 1
 expect_line '^The candidate kept the tool from reading for up to [0-9.]+ms'
+
+# A plan that would take all the memory is refused, and no build is started.
+printf 'ready\nshows x\naction down\npress j 99999999999 times\nshows {1,2..}\n' > plan
+expect_exit 2 plan "touch started" "touch started"
+expect_line '^keylag: plan:4: .* 100000$'
+[ ! -e started ]
 
 # 200 actions of 500 keys each, on a large screen, for builds that answer none of them.
 printf 'size 400 120\nevery 20us\npause 1ms\ntimeout 50ms\nstartup 60s\nready\nshows ">"\n' > plan
