@@ -60,6 +60,9 @@ spec fn Plan.has_no_stray_key(self) -> Bool {
 
 pub fn parse(text: Str) -> Plan {
   claim if succeeds { result.is_in_order() and result.has_no_stray_key() }
+  claim if succeeds {
+    result.settings.columns <= 1000 and result.settings.rows <= 1000 and result.keys.size <= 100_000
+  }
 
   var settings = Settings {}, sections = List<Section>()
   for index, source in text.lines() {
@@ -152,6 +155,8 @@ fn Plan.add_action(edit self, section: Section) {
 }
 
 fn Line.presses(self) -> List<Press> {
+  claim if succeeds and @words is ["type", _] { result.size <= 5000 }
+
   match @words {
     ["type", text] if not text.is_empty() => {
       var presses = List<Press>(), typed = ""

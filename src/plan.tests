@@ -88,6 +88,33 @@ test "an action needs keys that a terminal can send" {
   expect action_mistake("press a 0 times").starts_with(`4: "0" isn't a number`)
 }
 
+test "a terminal has at most 1,000 columns and rows" {
+  (columns, rows) = (each(1, 1000, 1001, 65_535), each(1, 1000, 1001, 65_535))
+  excess = [columns, rows].first_where(side => side > 1000)
+  expect mistake("size {columns} {rows};ready;shows x;action a;press a;shows a")
+    == if excess is some(side) { "1: \"{side}\" isn't a number from 1 to 1000" } else { "none" }
+}
+
+test "a `type` has at most 5,000 characters, however many bytes each takes" {
+  character = each("a", "é")
+  expect action_mistake("type {character.repeat(5000)};cursor after \{typed}") == "none"
+  expect action_mistake("type {character.repeat(each(5001, 20_000))};shows \{1,2..}")
+    == "4: one `type` has at most 5000 characters"
+}
+
+test "a plan has at most 100,000 keys in all, and a chord counts as one" {
+  (keys, count) = each(
+    ("press k 40000 times", 40_000),
+    ("press g g 2 times", 2),
+    ("press g g", 1),
+    ("type abc", 3),
+  )
+  extra = each(0, 1)
+  first = "press j {100_000 - count + extra} times;shows \{1,2..}"
+  expect action_mistake("{first};action b;{keys};shows \{1,2..}")
+    == if extra == 0 { "none" } else { "7: a plan has at most 100000 keys in all" }
+}
+
 test "every key that a plan accepts sends something" {
   named = "enter tab backspace esc space up down left right home end pageup pagedown insert delete"
   names =
