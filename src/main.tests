@@ -243,13 +243,21 @@ test "a bad plan or option is refused before any build runs" {
 
 test "a plan that's past a limit is refused before any build runs" {
   with_tool(() => {
-    for size in ["1001 24", "80 1001"] {
+    for (size, side) in [("1001 24", 1001), ("80 1001", 1001), ("65535 65535", 65_535)] {
       write_file("plan", "size {size}\n{down}")
       expect run_command("plan quick slow")
-        == trouble(`plan:1: "1001" isn't a number from 1 to 1000`)
+        == trouble("plan:1: \"{side}\" isn't a number from 1 to 1000")
     }
 
     expect Exec.calls.is_empty()
+  })
+}
+
+test "the largest terminal is measured" {
+  with_tool(() => {
+    write_file("plan", "size 1000 1000\n{down}")
+    add_editor("editor", [1, 1, 1])
+    expect run_command("plan editor editor -n 1 --csv").stdout.count(",answered,") == 6
   })
 }
 

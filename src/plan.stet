@@ -5,6 +5,11 @@ import extra/tui { Dimension, Keystroke }
 import ./change { Change, Condition, fill_in }
 import ./screen { Position, can_send }
 
+// A plan is refused past these limits, before it can take much memory.
+const max_side = 1000  // Columns, or rows.
+const max_typed_characters = 5000
+const max_keys = 100_000
+
 pub data Plan {
   settings: Settings,
   ready: Change,
@@ -89,11 +94,12 @@ pub fn parse(text: Str) -> Plan {
 
 fn Settings.set(edit self, line: Line) {
   claim if old @every > 0s and old @pause > 0s { @every > 0s and @pause > 0s }
+  claim @columns <= max(old @columns, max_side) and @rows <= max(old @rows, max_side)
 
   match line.words {
     ["size", columns, rows] => {
-      @columns = line.number_up_to(columns, 0xffff)
-      @rows = line.number_up_to(rows, 0xffff)
+      @columns = line.number_up_to(columns, max_side)
+      @rows = line.number_up_to(rows, max_side)
     }
     ["every", word] => @every = line.duration(word)
     ["pause", word] => @pause = line.duration(word)
@@ -108,6 +114,7 @@ fn Plan.add_action(edit self, section: Section) {
   proved require @is_in_order() and @has_no_stray_key()
   proved require @settings.every > 0s and @settings.pause > 0s
   claim if succeeds { @is_in_order() and @has_no_stray_key() }
+  claim if succeeds { @keys.size <= max_keys }
 
   if section.head.words == ["ready"] { fail section.head.error("`ready` can only come once") }
 
@@ -115,6 +122,7 @@ fn Plan.add_action(edit self, section: Section) {
   var presses = List<Press>(), conditions = List<Line>()
   for line in section.body {
     invariant timing.every > 0s and timing.pause > 0s
+    invariant presses.is_empty() or @keys.size + presses.size <= max_keys
 
     match line.words {
       ["every" | "pause", _] => timing.set(line)
@@ -122,7 +130,12 @@ fn Plan.add_action(edit self, section: Section) {
       ["proves", "previous"] => continues = true
       ["press" | "type", ..] if not presses.is_empty() =>
         fail line.error("an action has only one `press` or `type`")
-      ["press" | "type", ..] => presses = line.presses()
+      ["press" | "type", ..] => {
+        presses = line.presses()
+        if @keys.size + presses.size > max_keys {
+          fail line.error("a plan has at most {max_keys} keys in all")
+        }
+      }
       _ => conditions.push(line)
     }
   }
@@ -159,8 +172,13 @@ fn Line.presses(self) -> List<Press> {
 
   match @words {
     ["type", text] if not text.is_empty() => {
+      characters = text.char_list()
+      if characters.size > max_typed_characters {
+        fail @error("one `type` has at most {max_typed_characters} characters")
+      }
+
       var presses = List<Press>(), typed = ""
-      for character in text.chars {
+      for character in characters {
         if Int(character) is 0..=31 | 127 { fail @error("use `press` for a key such as enter") }
         typed.push_char(character)
         presses.push(Press { strokes: [Keystroke { key: :char(character) }], typed })
@@ -170,7 +188,7 @@ fn Line.presses(self) -> List<Press> {
     }
     ["type", ..] => fail @error("expected `type \"TEXT\"`")
     _ if @words.size >= 4 and @words[@words.size - 1] == "times" => {
-      count = @number_up_to(@words[@words.size - 2], Size.max_items())
+      count = @number_up_to(@words[@words.size - 2], max_keys)
       List.filled(count, @chord(@words[1..@words.size - 2]))
     }
     [_, _, ..] => [@chord(@words[1..])]

@@ -69,7 +69,7 @@ fn action_mistake(body: Str) -> Text { mistake("ready;shows x;action a;{body}") 
 test "a mistake in the settings or the outline is refused" {
   expect mistake("") == "0: a plan needs `ready`, and then at least one action"
   expect mistake("action a;action b").starts_with("0: a plan needs")
-  expect mistake("size 80 0") == `1: "0" isn't a number from 1 to 65535`
+  expect mistake("size 80 0") == `1: "0" isn't a number from 1 to 1000`
   expect mistake(";every 0ms").starts_with(`2: "0ms" isn't a length of time`)
   expect mistake("speed 3").starts_with("1: expected a setting")
   expect mistake("ready;shows 'x") == "2: a quote or an escape isn't finished"
