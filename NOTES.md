@@ -1,17 +1,10 @@
 # Notes
 
 ## Open questions
-- **May the tool hold keys back while a build has the echo on?** Today it switches the echo off and
-  types on schedule, which makes a Readline program stop drawing for the rest of the trial. Holding
-  the keys would measure it correctly, but no key would reach a command that leaves the echo on.
-- **Should an animation count as a first response?** It does, so a candidate that drops a spinner
-  can fail on that row alone, though it completes every key sooner.
-- **Should a later action wait for the one before to be seen to end?** It doesn't, so one dropped or
-  slow key doesn't spoil the rest. But a screen on the way can then finish a later key too early
-  (see README.md). Waiting wouldn't help where a flicker looks just like the next keys' changes.
-- **Does a redraw "show" an earlier key's change if that was on the screen already?** It's taken to,
-  whenever a later key's change appears. That can leave the later key unanswered, but can't finish
-  it early.
+- **Should the length of a chord or a condition be limited too?** Each key has its own copy, so a
+  plan that's within the limits can still be large: a chord of 100 keys that's pressed 100,000 times
+  takes 220 MB, and far longer ones would run out of memory. Twenty `type`s of 5,000 "é" with
+  `{typed}` take 600 MB.
 
 ## Rules that always hold
 1. A stall can't hide my later waits, even when my plan comes back to a screen that it has already
@@ -30,6 +23,10 @@
 - A redraw is all the output that one wake-up finds, up to 64 KB, or one synchronized update. A
   change that comes and goes within it was never visible, and doesn't count. While an update is
   unfinished, the screen is what was drawn before it.
+- A redraw "shows" an earlier key's change even if that was on the screen already. That can leave a
+  later key unanswered, but can't finish it early.
+- A later action doesn't wait for the one before to be seen to end, so one dropped or slow key
+  doesn't spoil the rest.
 - When several waiting keys expect the same change, one appearance proves only the oldest.
 - Once the build is seen to pass a key that has run out of time, that key's change is like any other
   output.
