@@ -5,7 +5,7 @@ import extra/tui { Dimension, Keystroke }
 import ./change { Change, Condition, fill_in }
 import ./screen { Position, can_send }
 
-// A plan is refused past these limits, before it can take much memory.
+// Without these limits, one line of a plan could take all of the memory.
 const max_side = 1000  // Columns, or rows.
 const max_typed_characters = 5000
 const max_keys = 100_000

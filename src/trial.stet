@@ -108,7 +108,7 @@ fn Session.type_keys(edit self, edit ledger: Ledger, plan: Plan) -> Bool {
 
   // No output is judged until it has been checked for the echo.
   claim before Ledger.note_output(_, _, _, _) {
-    after Pty.receive(_, _) returned _ { Pty.rule_out_echo returned _ }
+    after Pty.receive(_, _) returned some(output) { Pty.rule_out_echo(_, output, _) returned _ }
   }
 
   claim if succeeds and result { Session.press.calls.size == plan.keys.size }
