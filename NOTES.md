@@ -1,10 +1,11 @@
 # Notes
 
 ## Open questions
-- **Should the length of a chord or a condition be limited too?** Each key has its own copy, so a
-  plan that's within the limits can still be large: a chord of 100 keys that's pressed 100,000 times
-  takes 220 MB, and far longer ones would run out of memory. Twenty `type`s of 5,000 "é" with
-  `{typed}` take 600 MB.
+- **Should a key that's unanswered in only some trials keep a row from being `allowed`?** By the
+  ticket's three steps it doesn't: such a trial is beyond the allowance like any other slow one, and
+  the median trial decides. So a candidate that's within its allowance in six trials of ten, and
+  drops a key in four, can pass, as one with no slowdown and the same drops always could. A
+  `budget unanswered keys 0` goes by the median trial too.
 
 ## Rules that always hold
 1. A stall can't hide my later waits, even when my plan comes back to a screen that it has already
@@ -18,6 +19,10 @@
    other.
 6. Noise isn't called a slowdown, and too little data isn't called a pass.
 7. A run with nothing to compare the candidate with is never a pass.
+8. A run never passes if the candidate's median trial is over a budget, or has a real slowdown
+   beyond its allowance.
+9. No allowance excuses an unanswered key, and neither an allowance nor a budget makes a pass out of
+   too little data.
 
 ## Other rules
 - A redraw is all the output that one wake-up finds, up to 64 KB, or one synchronized update. A
@@ -35,12 +40,18 @@
   or a spinner adds to the bytes, and can be a first response.
 - Actions that share a name are reported as one, but each has its own last key for the rule on
   coming back to a screen.
-- Any real slowdown fails the comparison, however small. More unanswered keys are a slowdown, and
-  more bytes aren't.
+- A real slowdown with no allowance fails the comparison, however small. More unanswered keys are a
+  slowdown, and more bytes aren't.
+- The test is run again just once, with every row's allowance added, even where a row wasn't slower.
+  A percentage is of each baseline trial's own value. One that rounds down to nothing in every trial
+  is an allowance of zero.
+- The two amounts around `or` may be of either kind, in either order.
+- A budget that's longer than the timeout is refused even if every action has its own in its place.
 - The tool can't tell if a build ended before its keys were done, if both builds leave keys of the
   same action unanswered in their median trial, if the baseline's leaves all of an action's keys
   unanswered, or if even a clean split of the trials could be chance. The report gives the first of
-  these that applies. A real slowdown elsewhere still exits with 1.
+  these that applies, and then any allowance or budget that it can't tell about. A slowdown that
+  stands, or a budget that's `OVER`, still exits with 1.
 - Of two middle trials, the median is the one with the lower value.
 - A build that never gets ready ends the run with 2, and its screen is shown.
 - Keys are sent as a plain xterm sends them, so `ctrl+enter` is `enter`, and `alt+X` means `alt+x`.
