@@ -1,4 +1,4 @@
-import ./ledger { Delays }
+import ./ledger { Delays, KeyResult }
 import ./plan { parse }
 
 const two_actions = """
