@@ -3,7 +3,9 @@ import shlex
 import time
 import extra/tui { Dimension, Keystroke }
 import ./change { Change, Condition, fill_in }
+import ./measure { Measure }
 import ./screen { Position, can_send }
+import ./tolerance { Amount, Scope, Tolerances }
 
 // Without these limits, one line of a plan could take all of the memory.
 const max_side = 1000  // Columns, or rows.
@@ -16,6 +18,7 @@ pub data Plan {
   actions: List<Text>,  // Their names. Actions that share a name are reported as one.
   keys: List<Key>,      // In the order that they're due.
   length: Duration,     // Up to the end of the last action's pause.
+  tolerances: Tolerances = Tolerances {},
 }
 
 pub data Settings {
@@ -69,7 +72,7 @@ pub fn parse(text: Str) -> Plan {
     result.settings.columns <= 1000 and result.settings.rows <= 1000 and result.keys.size <= 100_000
   }
 
-  var settings = Settings {}, sections = List<Section>()
+  var settings = Settings {}, sections = List<Section>(), tolerance_lines = List<Line>()
   for index, source in text.lines() {
     words = shlex.split(source, skip_comments: true)
       else fail PlanError { line: index + 1, message: "a quote or an escape isn't finished" }
@@ -77,6 +80,8 @@ pub fn parse(text: Str) -> Plan {
     match line.words {
       [] => {}
       ["ready"] | ["action", _, ..] => sections.push(Section { head: line })
+      // These wait for the rest of the settings, since the timeout may come after them.
+      _ if sections.is_empty() and line.is_tolerance() => tolerance_lines.push(line)
       _ if sections.is_empty() => settings.set(line)
       _ => sections[sections.size - 1].body.push(line)
     }
@@ -86,8 +91,13 @@ pub fn parse(text: Str) -> Plan {
     fail PlanError { line: none, message: "a plan needs `ready`, and then at least one action" }
   }
 
+  if sections[0].body.first_where(line => line.is_tolerance()) is some(line) {
+    fail line.error("`{line.words[0]}` goes among the settings or in an action, and not in `ready`")
+  }
+
   ready = sections[0].change(sections[0].body, settings, 0, "")
   var plan = Plan { settings, ready, actions: [], keys: [], length: settings.pause }
+  for line in tolerance_lines { plan.add_tolerance(line, :settings) }
   for section in sections[1..] { plan.add_action(section) }
   plan
 }
@@ -119,7 +129,7 @@ fn Plan.add_action(edit self, section: Section) {
   if section.head.words == ["ready"] { fail section.head.error("`ready` can only come once") }
 
   var timing = copy @settings, continues = false
-  var presses = List<Press>(), conditions = List<Line>()
+  var presses = List<Press>(), conditions = List<Line>(), tolerance_lines = List<Line>()
   for line in section.body {
     invariant timing.every > 0s and timing.pause > 0s
     invariant presses.is_empty() or @keys.size + presses.size <= max_keys
@@ -136,6 +146,7 @@ fn Plan.add_action(edit self, section: Section) {
           fail line.error("a plan has at most {max_keys} keys in all")
         }
       }
+      _ if line.is_tolerance() => tolerance_lines.push(line)
       _ => conditions.push(line)
     }
   }
@@ -147,6 +158,7 @@ fn Plan.add_action(edit self, section: Section) {
   name = section.head.words[1..].join(" ")
   @actions.push_unique(name)
   action = @actions.find(name) else panic("the name was just added")
+  for line in tolerance_lines { @add_tolerance(line, :action(action)) }
   for index, press in presses {
     change = section.change(conditions, @settings, index, press.typed)
     if index > 0 and change == @keys[@keys.size - 1].change {
@@ -166,6 +178,55 @@ fn Plan.add_action(edit self, section: Section) {
     @length += if ends_action { timing.pause } else { timing.every }
   }
 }
+
+fn Line.is_tolerance(self) -> Bool { @words is ["budget", ..] }
+
+fn Plan.add_tolerance(edit self, line: Line, scope: Scope) {
+  place = if scope is :settings { "the settings" } else { "an action of this name" }
+  (measure, amount) = line.budget(@settings.timeout)
+  if @tolerances.budgets.has((scope, measure)) {
+    fail line.error("there's already a budget for {measure.label} in {place}")
+  }
+
+  @tolerances.budgets[(scope, measure)] = amount
+}
+
+fn Line.budget(self, timeout: Duration) -> (Measure, Amount) {
+  if @words.size < 3 {
+    fail @error("expected `budget ROW AMOUNT`, as in `budget completed p95 16ms`")
+  }
+
+  measure = @measure(@words[1..@words.size - 1])
+  word = @words[@words.size - 1]
+  if not measure.is_time {
+    return (
+      measure,
+      whole_number(word) else fail @error("\"{word}\" isn't a whole number from 0 up"),
+    )
+  }
+
+  amount = microseconds(word)
+    else fail @error("\"{word}\" isn't a length of time from zero up, such as 16ms")
+  if amount > timeout.micros() {
+    fail @error("a budget can't be longer than the timeout, which is {timeout}")
+  }
+
+  (measure, amount)
+}
+
+fn Line.measure(self, words: [Text]) -> Measure {
+  label = words.join(" ")
+  for measure in Measure.all {
+    if measure.label == label { return measure }
+  }
+
+  labels = Measure.all.map(measure => measure.label)
+  fail @error("\"{label}\" isn't one of the rows: {labels.join(", ")}")
+}
+
+fn whole_number(word: Str) -> Amount? { Amount.of(try word.to_int()) }
+
+fn microseconds(word: Str) -> Amount? { Amount.of((try time.parse_duration(word)).micros()) }
 
 fn Line.presses(self) -> List<Press> {
   claim if succeeds and @words is ["type", _] { result.size <= 5000 }

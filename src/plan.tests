@@ -115,6 +115,67 @@ test "a plan has at most 100,000 keys in all, and a chord counts as one" {
     == if extra == 0 { "none" } else { "7: a plan has at most 100000 keys in all" }
 }
 
+// Returns a plan with these lines among its settings and in its actions, which are a, b and a
+// again.
+fn with_lines(settings: Str, first_a: Str = "", b: Str = "", second_a: Str = "") -> Text {
+  keys = "press x;shows x"
+  "{settings};ready;shows x;action a;{keys};{first_a};action b;{keys};{b};action a;{keys};{second_a}"
+}
+
+fn tolerances(lines: Str) -> Tolerances { parse(lines.replace(";", "\n")).tolerances }
+
+test "a budget is for the row that it names, and may be zero" {
+  (measure, number) = (each(Measure.all), each(0, 16))
+  (unit, scale) = if measure.is_time { ("ms", 1000) } else { ("", 1) }
+  found = tolerances(with_lines("budget {measure.label} {number}{unit}"))
+  for other in Measure.all {
+    expect found.budget(1, other) == if other == measure { number * scale } else { none }
+  }
+}
+
+test "an action's budget beats a setting, in all the actions of that name" {
+  found = tolerances(
+    with_lines("budget bytes drawn 1;budget unanswered keys 2", second_a: "budget bytes drawn 3")
+  )
+  expect [0, 1].map(action => found.budget(action, :bytes)) == [3, 1]
+  expect [0, 1].map(action => found.budget(action, :unanswered)) == [2, 2]
+}
+
+test "a budget needs a row, and an amount of that row's kind" {
+  (line, message) = each(
+    ("budget", "expected `budget ROW AMOUNT`"),
+    ("budget 16ms", "expected `budget ROW AMOUNT`"),
+    ("budget completed p99 16ms", `"completed p99" isn't one of the rows: first response p50, `),
+    ("budget completed p95 10%", `"10%" isn't a length of time`),
+    ("budget completed p95 16", `"16" isn't a length of time`),
+    ("budget completed p95 -0.1us", `"-0.1us" isn't a length of time`),
+    ("budget completed p95 1ms or 2ms", `"completed p95 1ms or" isn't one of the rows`),
+    ("budget bytes drawn 5ms", `"5ms" isn't a whole number`),
+    ("budget unanswered keys -1", `"-1" isn't a whole number`),
+  )
+  expect mistake(with_lines(line)).starts_with("1: {message}")
+  expect mistake(with_lines("", b: line)).starts_with("11: {message}")
+}
+
+test "a budget can't be longer than the timeout, wherever that's set" {
+  too_long = "a budget can't be longer than the timeout, which is"
+  expect mistake(with_lines("budget completed max 2000001us")) == "1: {too_long} 2s"
+  expect mistake(with_lines("budget completed max 501ms;timeout 500ms")) == "1: {too_long} 500ms"
+  expect mistake(with_lines("timeout 1s", "budget completed max 2s")) == "7: {too_long} 1s"
+  expect mistake(with_lines("budget completed max 3s;timeout 3s")) == "none"
+  expect mistake(with_lines("budget bytes drawn 9999999")) == "none"
+}
+
+test "a row has one budget in the settings and one under each name, and none in `ready`" {
+  line = "budget bytes drawn 5"
+  repeat = "there's already a budget for bytes drawn in"
+  expect mistake(with_lines(line, line, line)) == "none"
+  expect mistake(with_lines("{line};{line}")) == "2: {repeat} the settings"
+  expect mistake(with_lines("", line, second_a: line)) == "15: {repeat} an action of this name"
+  expect mistake("ready;shows x;{line};action a;press a;shows a")
+    == "3: `budget` goes among the settings or in an action, and not in `ready`"
+}
+
 test "every key that a plan accepts sends something" {
   named = "enter tab backspace esc space up down left right home end pageup pagedown insert delete"
   names =
