@@ -226,6 +226,108 @@ test "a baseline that answers some of an action's keys is compared" {
   })
 }
 
+// Runs the builds called old and new, with these lines among the settings of `down` and at its end.
+fn run_down(settings: Str, ending: Str = "", options: Str = "") -> CommandResult {
+  write_file("plan", "{settings}\nevery 100ms\n{down.trim_prefix("every 50ms\n")}\n{ending}")
+  run_command("plan old new {options}")
+}
+
+// Makes old and new take this many milliseconds over each key.
+fn add_editors(old_cost: Int, new_cost: Int) {
+  add_editor("old", [old_cost; 3])
+  add_editor("new", [new_cost; 3])
+}
+
+// Makes new take 40 ms over each key in its first `slow_trials` trials, and `usual` ms after that.
+fn with_slow_trials(slow_trials: Int, usual: Int, run: fn() -> CommandResult) -> CommandResult {
+  add_editor("new", [if slow_trials > 0 { 40 } else { usual }; 3])
+  (result, _) = tasks.race(run, () => {
+    while Exec.calls.size < 2 * slow_trials and tasks.sleep(100ms) is :woke {}
+    add_editor("new", [usual; 3])
+    _ = tasks.sleep(1h)
+  })
+
+  result
+}
+
+// Returns what follows the line about lateness.
+fn ending(result: CommandResult) -> Text {
+  result.stdout.cut_text("max 0.00ms.\n").1 else panic("there's no report")
+}
+
+// Returns the words of the report's line that starts this way.
+fn report_line(result: CommandResult, start: Str) -> Text {
+  line = result.stdout.lines().first_where(line => line.starts_with(start)) else return "no line"
+  line.words().list().join(" ")
+}
+
+test "a candidate that's no slower than the baseline can still be over budget" {
+  with_tool(() => {
+    add_editors(40, 40)
+    budget = "budget completed p95 16ms"
+    result = run_down(budget)
+    expect result.exit_code == 1 and run_down(budget, options: "--csv").exit_code == 1
+    expect report_line(result, "budget") == "{budget} 40.00ms 10 of 10 OVER"
+    expect ending(result) == "The candidate is over budget.\n  down: completed p95\n"
+
+    relaxed = run_down(budget, "budget completed p95 80ms")
+    expect relaxed.exit_code == 0
+    expect report_line(relaxed, "budget") == "budget completed p95 80ms 40.00ms 0 of 10 met"
+    expect ending(relaxed) == "No slowdown stands out from the noise.\n"
+  })
+}
+
+test "a budget goes by the median trial, and is only OVER if that can't be chance" {
+  (trials, slow, exit_code, verdict) = each(
+    (10, 0, 0, "met"),
+    (10, 5, 0, "met"),
+    (10, 6, 3, "can't tell"),
+    (10, 9, 3, "can't tell"),
+    (10, 10, 1, "OVER"),
+    (6, 6, 3, "can't tell"),
+    (7, 7, 1, "OVER"),
+    (3, 0, 3, "met"),
+  )
+  with_tool(() => {
+    add_editor("old", [60; 3])
+    result =
+      with_slow_trials(slow, 0, () => run_down("budget completed p50 16ms", options: "-n {trials}"))
+    expect Int(result.exit_code) == exit_code
+    expect report_line(result, "budget").ends_with(" {slow} of {trials} {verdict}")
+    expect ending(result).ends_with("  down: completed p50\n") == (verdict != "met")
+  })
+}
+
+test "an unanswered key is over any budget for a delay" {
+  with_tool(() => {
+    add_editor("old", [10, 10])
+    add_editor("new", [10, 10])
+    expect report_line(run_down("budget completed max 500ms"), "budget")
+      == "budget completed max 500ms >500ms 10 of 10 OVER"
+    expect run_down("budget unanswered keys 0").exit_code == 1
+    expect run_down("budget unanswered keys 1").exit_code == 3
+  })
+}
+
+test "a budget for bytes covers all the actions of its name" {
+  with_tool(() => {
+    var steps: List<ScriptStep> = [:stdout("line 1")]
+    for number in 2..=5 {
+      steps += [:read_until("j"), :stdout("\rline {number}".pad_end(12))]
+    }
+
+    for name in ["old", "new"] { Exec.register(name, Script { steps: steps + [:sleep(1h)] }) }
+    expect run_down("budget bytes drawn 36").exit_code == 0
+    expect run_down("budget bytes drawn 35").exit_code == 1
+
+    again = "action down\npress j\nshows 'line 5'\nbudget bytes drawn"
+    expect run_down("", "{again} 48").exit_code == 0
+    expect run_down("", "{again} 47").exit_code == 1
+    expect run_down("", "budget bytes drawn 48\n{again} 48")
+      == trouble("plan:14: there's already a budget for bytes drawn in an action of this name")
+  })
+}
+
 fn trouble(message: Str) -> CommandResult {
   CommandResult { exit_code: 2, stderr: "keylag: {message}\n" }
 }

@@ -6,6 +6,7 @@ import ./ledger { KeyResult }
 import ./plan { Plan }
 import ./resample { Change }
 import ./summary { Percent, Quantity, percentile, tally }
+import ./tolerance { BudgetVerdict }
 import ./trial { Trial }
 import ./verdict { Row, Verdict, unanswered_actions }
 
@@ -22,7 +23,9 @@ pub fn text(plan: Plan, trials: Both<List<Trial>>, rows: [Row], verdict: Verdict
   for action in 0..plan.actions.size {
     keys = trials.map(build => all_keys(plan, build, action))
     report.add("== {action_name(plan, action)} ==\n{counts(keys)}\n{percentiles(keys, timeout)}\n")
-    report.add("{differences(rows.filter(row => row.action == action), timeout)}\n")
+    own_rows = rows.filter(row => row.action == action)
+    report.add("{differences(own_rows, timeout)}\n")
+    report.add(budgets(own_rows, trials.candidate.size, timeout))
   }
 
   for build in Build.all {
@@ -36,14 +39,25 @@ pub fn text(plan: Plan, trials: Both<List<Trial>>, rows: [Row], verdict: Verdict
     }
   }
 
-  for action in 0..plan.actions.size {
-    slower = rows.filter(row => row.action == action and row.is_slowdown())
-    if slower.is_empty() { continue }
-    labels = slower.map(row => row.measure.label)
-    report.add("  {action_name(plan, action)}: {labels.join(", ")}\n")
+  report.add(listed_rows(plan, rows, verdict))
+  for other in Verdict.all {
+    if other != verdict and rows.any(row => other.lists(row)) {
+      report.add("{other.text}\n{listed_rows(plan, rows, other)}")
+    }
   }
 
   report
+}
+
+// Returns a line for each action that has rows to list under this verdict.
+fn listed_rows(plan: Plan, rows: [Row], verdict: Verdict) -> Text {
+  var lines = ""
+  for group in rows.filter(row => verdict.lists(row)).chunks_by(row => row.action) {
+    labels = group.map(row => row.measure.label)
+    lines.add("  {action_name(plan, group[0].action)}: {labels.join(", ")}\n")
+  }
+
+  lines
 }
 
 fn action_name(plan: Plan, action: Size) -> Text {
@@ -109,6 +123,31 @@ fn judgment(row: Row) -> Str {
     :noise => if row.is_unmeasured() { "can't tell" } else { "noise" }
     :too_few_trials => "can't tell"
   }
+}
+
+fn budgets(rows: [Row], trial_count: Size, timeout: Duration) -> Text {
+  if rows.all(row => row.budget is none) { return "" }
+
+  var cells: List<List<Text>> = [["", "at most", "candidate", "trials over", "verdict"]]
+  for row in rows {
+    check = row.budget else continue
+    is_time = row.measure.is_time
+    cells.push([
+      "budget {row.measure.label}",
+      if is_time { "{check.budget * 1us}" } else { "{check.budget}" },
+      amount(row.medians.candidate, is_time, timeout),
+      "{check.trials_over} of {trial_count}",
+      budget_judgment(check.verdict),
+    ])
+  }
+
+  unicode.format_table(cells, [:left, :right, :right, :right, :left]) + "\n"
+}
+
+table budget_judgment(verdict: BudgetVerdict) -> Str {
+  :met     => "met"
+  :over    => "OVER"
+  :unclear => "can't tell"
 }
 
 fn interval(change: Change, is_time: Bool) -> Text {

@@ -1,5 +1,7 @@
-// What a plan says is too slow, and which of its lines applies to a row.
+// What a plan says is too slow, which of its lines applies to a row, and how the row fares.
+import ./coin
 import ./measure { Measure }
+import ./summary { percentile }
 
 // Microseconds for a delay, and otherwise a count.
 pub type Amount = Int where it >= 0
@@ -13,3 +15,24 @@ pub data Tolerances { budgets: Map<(Scope, Measure), Amount> = Map() }
 pub fn Tolerances.budget(self, action: Size, measure: Measure) -> Amount? {
   @budgets.get((:action(action), measure)) else @budgets.get((:settings, measure))
 }
+
+pub type BudgetVerdict = met | over | unclear
+
+pub data BudgetCheck { budget: Amount, trials_over: Size, verdict: BudgetVerdict }
+
+// `values` has the candidate's value in each trial.
+pub fn check_budget(budget: Amount, values: [Int?]) -> BudgetCheck {
+  trials_over = values.count(value => not is_within(value, budget))
+  verdict: BudgetVerdict = if is_within(percentile(values, 50), budget) {
+    :met
+  } else if coin.is_rare(trials_over, values.size) {
+    :over
+  } else {
+    :unclear
+  }
+
+  BudgetCheck { budget, trials_over, verdict }
+}
+
+// A value of none is a delay that falls on an unanswered key, which is beyond every limit.
+fn is_within(value: Int?, limit: Int) -> Bool { value is some(number) and number <= limit }

@@ -4,6 +4,7 @@ import ./measure { Measure }
 import ./plan { Plan }
 import ./resample { Change, Difference, Finding, estimate_change, find_differences, is_supported }
 import ./summary { of_action, percentile }
+import ./tolerance { BudgetCheck, Tolerances, check_budget }
 import ./trial { Trial }
 
 pub data Row {
@@ -13,6 +14,7 @@ pub data Row {
   change: Change?,      // None if a trial's value is unknown, or there are too few trials.
   difference: Difference,
   p_value: F64,
+  budget: BudgetCheck?,
 }
 
 // Two delays that are both past the timeout may be far apart.
@@ -68,10 +70,10 @@ pub fn compare(plan: Plan, trials: Both<List<Trial>>) -> List<Row> {
   })
 
   findings = find_differences(series.map(each => each.values), trials.baseline.size)
-  List.filled_by(series.size, index => series[index].row(findings[index]))
+  List.filled_by(series.size, index => series[index].row(findings[index], plan.tolerances))
 }
 
-fn Series.row(self, finding: Finding) -> Row {
+fn Series.row(self, finding: Finding, tolerances: Tolerances) -> Row {
   claim result.action == @action and result.measure == @measure
   claim result.medians.baseline == percentile(@values.baseline, 50)
   claim result.medians.candidate == percentile(@values.candidate, 50)
@@ -87,20 +89,35 @@ fn Series.row(self, finding: Finding) -> Row {
     change: if is_known and has_enough_trials { estimate_change(known) } else { none },
     difference: finding.difference,
     p_value: finding.p_value,
+    budget: tolerances.budget(@action, @measure)
+      .map(budget => check_budget(budget, @values.candidate)),
   }
 }
 
 pub table Verdict | exit_code: u8 | text: Str {
   no_slowdown     | 0             | "No slowdown stands out from the noise."
   slower          | 1             | "The candidate is slower."
+  over_budget     | 1             | "The candidate is over budget."
   ended_early     | 3             | "Can't tell: a build ended before its keys were done."
   unmeasured      | 3             | "Can't tell: both builds left keys unanswered. Check the plan."
   no_baseline     | 3             | no_baseline_text
   too_few_trials  | 3             | "Can't tell: there were too few trials. Raise --trials."
+  unclear_budget  | 3             | "Can't tell whether the candidate is within its budget."
 }
 
 const no_baseline_text =
   "Can't tell: the baseline answered none of an action's keys. Check the plan or raise the timeout."
+
+// Whether the report lists this row under this verdict. It does so even if another verdict decides
+// the run.
+pub fn Verdict.lists(self, row: Row) -> Bool {
+  match self {
+    :slower => row.is_slowdown()
+    :over_budget => row.budget?.verdict == :over
+    :unclear_budget => row.budget?.verdict == :unclear
+    :no_slowdown | :ended_early | :unmeasured | :no_baseline | :too_few_trials => false
+  }
+}
 
 // Returns the actions whose keys are all unanswered in the median trial.
 pub fn unanswered_actions(plan: Plan, trials: [Trial]) -> List<Size> {
@@ -157,10 +174,12 @@ pub fn decide(plan: Plan, rows: [Row], trials: Both<List<Trial>>) -> Verdict {
   }
 
   if rows.any(row => row.is_slowdown()) { return :slower }
+  if rows.any(row => Verdict.over_budget.lists(row)) { return :over_budget }
   if ended_early(trials.baseline) or ended_early(trials.candidate) { return :ended_early }
   if rows.any(row => row.is_unmeasured()) { return :unmeasured }
   if not unanswered_actions(plan, trials.baseline).is_empty() { return :no_baseline }
   if rows.any(row => row.difference is :too_few_trials) { return :too_few_trials }
+  if rows.any(row => Verdict.unclear_budget.lists(row)) { return :unclear_budget }
   :no_slowdown
 }
 
