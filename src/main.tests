@@ -355,6 +355,33 @@ test "a plan that's past a limit is refused before any build runs" {
   })
 }
 
+test "a mistake in an allowance or a budget is refused at its line, before any build runs" {
+  with_tool(() => {
+    add_editors(10, 10)
+    mistakes = [
+      "budget 16ms",
+      "budget completed p99 16ms",
+      "budget completed p95 501ms",
+      "budget completed p95 10%",
+      "budget bytes drawn 5ms",
+      "allow unanswered keys 1",
+      "allow bytes drawn 10%",
+      "allow -1ms",
+      "allow 2.5%",
+    ]
+    for line in mistakes { expect is_refused_at(run_down(line), 1) }
+    expect is_refused_at(run_down("allow 2ms\nallow 3ms"), 2)
+    write_file("plan", down.replace("ready", "ready\nallow 2ms"))
+    expect is_refused_at(run_command("plan old new"), 5)
+    expect Exec.calls.is_empty()
+    expect run_down("budget completed p95 500ms").exit_code == 0
+  })
+}
+
+fn is_refused_at(result: CommandResult, line: Int) -> Bool {
+  result.exit_code == 2 and result.stderr.starts_with("keylag: plan:{line}: ")
+}
+
 test "the largest terminal is measured" {
   with_tool(() => {
     write_file("plan", "size 1000 1000\n{down}")

@@ -5,7 +5,7 @@ import extra/tui { Dimension, Keystroke }
 import ./change { Change, Condition, fill_in }
 import ./measure { Measure }
 import ./screen { Position, can_send }
-import ./tolerance { Amount, Scope, Tolerances }
+import ./tolerance { Allowance, Amount, Scope, Tolerances }
 
 // Without these limits, one line of a plan could take all of the memory.
 const max_side = 1000  // Columns, or rows.
@@ -179,16 +179,52 @@ fn Plan.add_action(edit self, section: Section) {
   }
 }
 
-fn Line.is_tolerance(self) -> Bool { @words is ["budget", ..] }
+fn Line.is_tolerance(self) -> Bool { @words is ["allow" | "budget", ..] }
 
 fn Plan.add_tolerance(edit self, line: Line, scope: Scope) {
   place = if scope is :settings { "the settings" } else { "an action of this name" }
-  (measure, amount) = line.budget(@settings.timeout)
-  if @tolerances.budgets.has((scope, measure)) {
-    fail line.error("there's already a budget for {measure.label} in {place}")
+  if line.words is ["allow", ..] {
+    (measure, allowance) = line.allowance()
+    if @tolerances.allowances.has((scope, measure)) {
+      fail line.error(
+        "there's already an allowance for {measure?.label else "all delays"} in {place}"
+      )
+    }
+
+    @tolerances.allowances[(scope, measure)] = allowance
+  } else {
+    (measure, amount) = line.budget(@settings.timeout)
+    if @tolerances.budgets.has((scope, measure)) {
+      fail line.error("there's already a budget for {measure.label} in {place}")
+    }
+
+    @tolerances.budgets[(scope, measure)] = amount
+  }
+}
+
+fn Line.allowance(self) -> (Measure?, Allowance) {
+  if @words.size < 2 {
+    fail @error("expected `allow [ROW] AMOUNT`, as in `allow 2ms or 10%`")
   }
 
-  @tolerances.budgets[(scope, measure)] = amount
+  has_two_amounts = @words.size >= 4 and @words[@words.size - 2] == "or"
+  row_end = @words.size - if has_two_amounts { 3 } else { 1 }
+  measure: Measure? = if row_end > 1 { @measure(@words[1..row_end]) } else { none }
+  if measure is some(named) and not named.is_time { fail @error("{named.label} take no allowance") }
+
+  var allowance = Allowance {}
+  for at in row_end..@words.size by 2 {
+    word = @words[at]
+    if word.strip_suffix("%") is some(digits) and whole_number(digits) is some(percent) {
+      allowance.percent = max(allowance.percent, percent)
+    } else if microseconds(word) is some(micros) {
+      allowance.micros = max(allowance.micros, micros)
+    } else {
+      fail @error("\"{word}\" isn't a time or a whole percentage from zero up, such as 2ms or 10%")
+    }
+  }
+
+  (measure, allowance)
 }
 
 fn Line.budget(self, timeout: Duration) -> (Measure, Amount) {

@@ -176,6 +176,60 @@ test "a row has one budget in the settings and one under each name, and none in 
     == "3: `budget` goes among the settings or in an action, and not in `ready`"
 }
 
+test "an allowance is a time, a percentage or both, for one delay or for all four" {
+  (amount, allowance) = each(
+    ("2ms", Allowance { micros: 2000 }),
+    ("10%", Allowance { percent: 10 }),
+    ("2.5ms or 300%", Allowance { micros: 2500, percent: 300 }),
+    ("10% or 2ms", Allowance { micros: 2000, percent: 10 }),
+    ("3ms or 2ms", Allowance { micros: 3000 }),
+    ("0ms or 0%", Allowance {}),
+  )
+  row = each("", "first response p50", "completed p50", "completed p95", "completed max")
+  found = tolerances(with_lines("allow {row} {amount}"))
+  for measure in Measure.all {
+    applies = measure.label == row or (row == "" and measure is not :unanswered | :bytes)
+    expect found.allowance(1, measure) == if applies { allowance } else { none }
+  }
+}
+
+test "an action's allowance beats a setting, and then one that names the row wins" {
+  // Each beats the ones after it, so the first that's left in applies, even though it's the least.
+  lines = ["allow completed max 0%", "allow 1%", "allow completed max 2%", "allow 3%"]
+  is_kept = [each(true, false), each(true, false), each(true, false), each(true, false)]
+  kept = List.filled_by(4, at => if is_kept[at] { lines[at] } else { "" })
+  found = tolerances(with_lines("{kept[2]};{kept[3]}", kept[1], second_a: kept[0]))
+  expect found.allowance(0, :completed_max)?.percent == is_kept.find(true)
+  expect found.allowance(1, :completed_max)?.percent == is_kept[2..].find(true).map(at => at + 2)
+}
+
+test "an allowance needs a time or a whole percentage, and is only for a delay" {
+  (line, message) = each(
+    ("allow", "expected `allow [ROW] AMOUNT`"),
+    ("allow completed p99 2ms", `"completed p99" isn't one of the rows`),
+    ("allow or 2ms", `"or" isn't one of the rows`),
+    ("allow unanswered keys 1", "unanswered keys take no allowance"),
+    ("allow bytes drawn 10%", "bytes drawn take no allowance"),
+    ("allow 2", `"2" isn't a time or a whole percentage`),
+    ("allow -1ms", `"-1ms" isn't a time or a whole percentage`),
+    ("allow 2ms or -1%", `"-1%" isn't a time or a whole percentage`),
+    ("allow 2.5% or 2ms", `"2.5%" isn't a time or a whole percentage`),
+  )
+  expect mistake(with_lines(line)).starts_with("1: {message}")
+  expect mistake(with_lines("", b: line)).starts_with("11: {message}")
+}
+
+test "an allowance can't be given twice in the settings or under one name, or at all in `ready`" {
+  line = "allow completed max 2ms"
+  repeat = "there's already an allowance for"
+  expect mistake(with_lines("{line};allow 2ms;budget completed max 2ms", line, line)) == "none"
+  expect mistake(with_lines("allow 2ms;allow 3ms")) == "2: {repeat} all delays in the settings"
+  expect mistake(with_lines("", line, second_a: line))
+    == "15: {repeat} completed max in an action of this name"
+  expect mistake("ready;allow 2ms;shows x;action a;press a;shows a")
+    == "2: `allow` goes among the settings or in an action, and not in `ready`"
+}
+
 test "every key that a plan accepts sends something" {
   named = "enter tab backspace esc space up down left right home end pageup pagedown insert delete"
   names =

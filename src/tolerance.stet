@@ -9,7 +9,22 @@ pub type Amount = Int where it >= 0
 // A line is among the settings, or under one of the plan's action names.
 pub type Scope = settings | action(Size)
 
-pub data Tolerances { budgets: Map<(Scope, Measure), Amount> = Map() }
+// How much slower than the baseline the candidate may be. The larger of the two applies.
+pub data Allowance { micros: Amount = 0, percent: Amount = 0 }
+
+pub data Tolerances {
+  allowances: Map<(Scope, Measure?), Allowance> = Map(),  // One that names no row is under none.
+  budgets: Map<(Scope, Measure), Amount> = Map(),
+}
+
+pub fn Tolerances.allowance(self, action: Size, measure: Measure) -> Allowance? {
+  if not measure.is_time { return none }
+
+  @allowances.get((:action(action), measure))
+    else @allowances.get((:action(action), none))
+    else @allowances.get((:settings, measure))
+    else @allowances.get((:settings, none))
+}
 
 // Returns the most that the candidate may take in this row.
 pub fn Tolerances.budget(self, action: Size, measure: Measure) -> Amount? {
