@@ -269,6 +269,7 @@ test "a candidate that's no slower than the baseline can still be over budget" {
     expect result.exit_code == 1 and run_down(budget, options: "--csv").exit_code == 1
     expect report_line(result, "budget") == "{budget} 40.00ms 10 of 10 OVER"
     expect ending(result) == "The candidate is over budget.\n  down: completed p95\n"
+    expect ending(run_down("allow 100ms\n{budget}")) == ending(result)
 
     relaxed = run_down(budget, "budget completed p95 80ms")
     expect relaxed.exit_code == 0
@@ -325,6 +326,116 @@ test "a budget for bytes covers all the actions of its name" {
     expect run_down("", "{again} 47").exit_code == 1
     expect run_down("", "budget bytes drawn 48\n{again} 48")
       == trouble("plan:14: there's already a budget for bytes drawn in an action of this name")
+  })
+}
+
+const all_delays = "first response p50, completed p50, completed p95, completed max"
+
+test "a slowdown beyond its allowance still fails" {
+  line = each("", "allow 0ms", "allow 1ms", "allow 10%", "allow 3999us or 39%")
+  with_tool(() => {
+    add_editors(10, 14)
+    result = run_down(line)
+    expect result.exit_code == 1
+    expect ending(result) == "The candidate is slower.\n  down: {all_delays}\n"
+  })
+}
+
+test "a slowdown within its allowance passes, and is still reported" {
+  amount = each("8ms", "80%", "1ms or 80%", "8ms or 10%", "4ms", "40%", "{Int.max_value()}%")
+  with_tool(() => {
+    add_editors(10, 14)
+    result = run_down("allow {amount}")
+    expect result.exit_code == 0 and run_down("allow {amount}", options: "--csv").exit_code == 0
+    expect report_line(result, "completed p50")
+      == "completed p50 10.00ms 14.00ms +4.00ms +4.00ms to +4.00ms <0.001 allowed"
+    expect report_line(result, "allow completed p50") == "allow completed p50 {amount}"
+    expect ending(result)
+      == "The candidate has slowdowns that are allowed by the plan.\n  down: {all_delays}\n"
+    expect run_down("allow {amount}", options: "-n 3").exit_code == 3
+  })
+}
+
+test "a later first response can be allowed by itself" {
+  with_tool(() => {
+    var steps: List<ScriptStep> = [:stdout("line 1")]
+    for number in 2..=4 {
+      steps += [:read_until("j"), :stdout("\r"), :sleep(60ms), :stdout("line {number}")]
+    }
+
+    Exec.register("old", Script { steps: steps + [:sleep(1h)] })
+    add_editor("new", [30; 3])
+    expect run_down("").exit_code == 1
+    expect run_down("allow first response p50 50ms").exit_code == 0
+    expect run_down("allow 50ms\nallow first response p50 5ms").exit_code == 1
+    expect run_down("allow first response p50 5ms", "allow 50ms").exit_code == 0
+  })
+}
+
+test "an allowance goes by the median trial, unless the slowdown stands out beyond it" {
+  (slow, exit_code, verdict) = each((5, 0, "allowed"), (6, 3, "can't tell"), (10, 1, "SLOWER"))
+  with_tool(() => {
+    add_editor("old", [10; 3])
+    result = with_slow_trials(slow, 14, () => run_down("allow 15ms"))
+    expect Int(result.exit_code) == exit_code
+    expect report_line(result, "completed p50").ends_with(" {verdict}")
+    expect ending(result).ends_with("  down: {all_delays}\n")
+  })
+}
+
+test "no allowance excuses an unanswered key" {
+  with_tool(() => {
+    add_editor("old", [10, 10, 10])
+    add_editor("new", [10, 10])
+    result = run_down("allow 10s")
+    expect result.exit_code == 1
+    expect report_line(result, "completed max").ends_with(" SLOWER")
+    expect report_line(result, "unanswered keys").ends_with(" MORE")
+  })
+}
+
+test "the report gives each action's own lines, and its ending keeps the verdicts apart" {
+  with_tool(() => {
+    add_editor("old", [10; 3], [10; 2])
+    add_editor("new", [14; 3], [14; 2])
+    result = run_down(
+      "allow completed max 5ms or 10%\nbudget completed p95 12ms",
+      "allow completed p50 0ms\n{up}\nallow 50%\nbudget completed p95 20ms\nbudget bytes drawn 11",
+    )
+    expect result.stdout.contains("""
+       noise
+
+      allow completed p50  0s
+      allow completed max  5ms or 10%
+
+                            at most  candidate  trials over  verdict
+      budget completed p95     12ms    14.00ms     10 of 10  OVER
+
+      == up ==
+      """)
+    expect result.stdout.ends_with("""
+       noise
+
+      allow first response p50  50%
+      allow completed p50       50%
+      allow completed p95       50%
+      allow completed max       50%
+
+                            at most  candidate  trials over  verdict
+      budget completed p95     20ms    14.00ms      0 of 10  met
+      budget bytes drawn         11         12     10 of 10  OVER
+
+      The delays include the time that keys were typed late: p50 0.00ms, max 0.00ms.
+      The candidate is slower.
+        down: first response p50, completed p50, completed p95
+      The candidate is over budget.
+        down: completed p95
+        up: bytes drawn
+      The candidate has slowdowns that are allowed by the plan.
+        down: completed max
+        up: {all_delays}
+
+      """)
   })
 }
 

@@ -6,7 +6,7 @@ import ./ledger { KeyResult }
 import ./plan { Plan }
 import ./resample { Change }
 import ./summary { Percent, Quantity, percentile, tally }
-import ./tolerance { BudgetVerdict }
+import ./tolerance { Allowance, BudgetVerdict }
 import ./trial { Trial }
 import ./verdict { Row, Verdict, unanswered_actions }
 
@@ -25,6 +25,7 @@ pub fn text(plan: Plan, trials: Both<List<Trial>>, rows: [Row], verdict: Verdict
     report.add("== {action_name(plan, action)} ==\n{counts(keys)}\n{percentiles(keys, timeout)}\n")
     own_rows = rows.filter(row => row.action == action)
     report.add("{differences(own_rows, timeout)}\n")
+    report.add(allowances(own_rows))
     report.add(budgets(own_rows, trials.candidate.size, timeout))
   }
 
@@ -118,11 +119,31 @@ fn differences(rows: [Row], timeout: Duration) -> Text {
 
 fn judgment(row: Row) -> Str {
   match row.difference {
-    :higher => if row.measure.is_time { "SLOWER" } else { "MORE" }
+    :higher => match row.excuse {
+      none => if row.measure.is_time { "SLOWER" } else { "MORE" }
+      some(:allowed) => "allowed"
+      some(:unclear) => "can't tell"
+    }
     :lower => if row.measure.is_time { "faster" } else { "fewer" }
     :noise => if row.is_unmeasured() { "can't tell" } else { "noise" }
     :too_few_trials => "can't tell"
   }
+}
+
+fn allowances(rows: [Row]) -> Text {
+  var cells = List<List<Text>>()
+  for row in rows {
+    allowance = row.allowance else continue
+    cells.push(["allow {row.measure.label}", allowance_amount(allowance)])
+  }
+
+  if cells.is_empty() { "" } else { unicode.format_table(cells, []) + "\n" }
+}
+
+fn allowance_amount(allowance: Allowance) -> Text {
+  if allowance.percent == 0 { return "{allowance.micros * 1us}" }
+  if allowance.micros == 0 { return "{allowance.percent}%" }
+  "{allowance.micros * 1us} or {allowance.percent}%"
 }
 
 fn budgets(rows: [Row], trial_count: Size, timeout: Duration) -> Text {

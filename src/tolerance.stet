@@ -1,5 +1,6 @@
 // What a plan says is too slow, which of its lines applies to a row, and how the row fares.
 import ./coin
+import ./comparison { Both }
 import ./measure { Measure }
 import ./summary { percentile }
 
@@ -29,6 +30,25 @@ pub fn Tolerances.allowance(self, action: Size, measure: Measure) -> Allowance? 
 // Returns the most that the candidate may take in this row.
 pub fn Tolerances.budget(self, action: Size, measure: Measure) -> Amount? {
   @budgets.get((:action(action), measure)) else @budgets.get((:settings, measure))
+}
+
+// Returns the longest delay that's allowed where the baseline has this one. An unanswered key's
+// delay stays unknown.
+pub fn Allowance.added_to(self, baseline: Int?) -> Int? {
+  delay = i128(try baseline)
+  longest = delay + max(i128(@micros), delay * @percent / 100)
+
+  // No delay is above the largest Int, so that allows just what a larger sum would.
+  Int(min(longest, i128(Int.max_value())))
+}
+
+// What an allowance makes of a slowdown that no longer stands out once it's added.
+pub type Excuse = allowed | unclear
+
+pub fn Allowance.excuse(self, medians: Both<Int?>) -> Excuse {
+  // If the baseline's delay is past the timeout, any that's known is shorter.
+  longest = @added_to(medians.baseline) else Int.max_value()
+  if is_within(medians.candidate, longest) { :allowed } else { :unclear }
 }
 
 pub type BudgetVerdict = met | over | unclear

@@ -4,7 +4,7 @@ import ./measure { Measure }
 import ./plan { Plan }
 import ./resample { Change, Difference, Finding, estimate_change, find_differences, is_supported }
 import ./summary { of_action, percentile }
-import ./tolerance { BudgetCheck, Tolerances, check_budget }
+import ./tolerance { Allowance, Amount, BudgetCheck, Excuse, check_budget }
 import ./trial { Trial }
 
 pub data Row {
@@ -14,16 +14,26 @@ pub data Row {
   change: Change?,      // None if a trial's value is unknown, or there are too few trials.
   difference: Difference,
   p_value: F64,
+  allowance: Allowance?,
+  excuse: Excuse?,  // None unless the allowance changes the verdict.
   budget: BudgetCheck?,
 }
 
 // Two delays that are both past the timeout may be far apart.
 pub fn Row.is_unmeasured(self) -> Bool { @medians.baseline is none and @medians.candidate is none }
 
-pub fn Row.is_slowdown(self) -> Bool { @measure.is_slowdown and @difference is :higher }
+pub fn Row.is_slowdown(self) -> Bool {
+  @measure.is_slowdown and @difference is :higher and @excuse is none
+}
 
-// What one row is worked out from: its value in each trial of each build.
-data Series { action: Size, measure: Measure, values: Both<List<Int?>> }
+// What one row is worked out from: its value in each trial of each build, and the plan's lines.
+data Series {
+  action: Size,
+  measure: Measure,
+  values: Both<List<Int?>>,
+  allowance: Allowance?,
+  budget: Amount?,
+}
 
 // Whether the values are this measure of this action, in each of these trials.
 spec fn is_measured(
@@ -66,14 +76,31 @@ pub fn compare(plan: Plan, trials: Both<List<Trial>>) -> List<Row> {
       action,
       measure,
       values: trials.map(build => measure_trials(plan, build, action, measure)),
+      allowance: plan.tolerances.allowance(action, measure),
+      budget: plan.tolerances.budget(action, measure),
     }
   })
 
   findings = find_differences(series.map(each => each.values), trials.baseline.size)
-  List.filled_by(series.size, index => series[index].row(findings[index], plan.tolerances))
+
+  // A row's `p` depends on the other rows, so they're all tested again together.
+  retests = if series.any(each => each.allowance is not none) {
+    find_differences(series.map(each => each.with_allowance()), trials.baseline.size)
+  } else {
+    copy findings
+  }
+
+  List.filled_by(series.size, index => series[index].row(findings[index], retests[index]))
 }
 
-fn Series.row(self, finding: Finding, tolerances: Tolerances) -> Row {
+// Returns the values, with the allowance added to each of the baseline's.
+fn Series.with_allowance(self) -> Both<List<Int?>> {
+  allowance = @allowance else return @values
+  Both { ..@values, baseline: @values.baseline.map(value => allowance.added_to(value)) }
+}
+
+// `retest` is what's found once the allowances are added.
+fn Series.row(self, finding: Finding, retest: Finding) -> Row {
   claim result.action == @action and result.measure == @measure
   claim result.medians.baseline == percentile(@values.baseline, 50)
   claim result.medians.candidate == percentile(@values.candidate, 50)
@@ -82,27 +109,36 @@ fn Series.row(self, finding: Finding, tolerances: Tolerances) -> Row {
   is_known = not @values.baseline.has(none) and not @values.candidate.has(none)
   has_enough_trials = finding.difference is not :too_few_trials
   known = @values.map(build => build.filter_map(value => value))
+  medians = @values.map(build => percentile(build, 50))
+
+  // An allowance of zero changes nothing, even if those of other rows have moved this row's `p`.
+  is_excused = finding.difference is :higher
+    and retest.difference is not :higher
+    and @with_allowance() != @values
   Row {
     action: @action,
     measure: @measure,
-    medians: @values.map(build => percentile(build, 50)),
+    medians,
     change: if is_known and has_enough_trials { estimate_change(known) } else { none },
     difference: finding.difference,
     p_value: finding.p_value,
-    budget: tolerances.budget(@action, @measure)
-      .map(budget => check_budget(budget, @values.candidate)),
+    allowance: @allowance,
+    excuse: if is_excused { @allowance.map(allowance => allowance.excuse(medians)) } else { none },
+    budget: @budget.map(budget => check_budget(budget, @values.candidate)),
   }
 }
 
-pub table Verdict | exit_code: u8 | text: Str {
-  no_slowdown     | 0             | "No slowdown stands out from the noise."
-  slower          | 1             | "The candidate is slower."
-  over_budget     | 1             | "The candidate is over budget."
-  ended_early     | 3             | "Can't tell: a build ended before its keys were done."
-  unmeasured      | 3             | "Can't tell: both builds left keys unanswered. Check the plan."
-  no_baseline     | 3             | no_baseline_text
-  too_few_trials  | 3             | "Can't tell: there were too few trials. Raise --trials."
-  unclear_budget  | 3             | "Can't tell whether the candidate is within its budget."
+pub table Verdict  | exit_code: u8 | text: Str {
+  no_slowdown      | 0             | "No slowdown stands out from the noise."
+  slower           | 1             | "The candidate is slower."
+  over_budget      | 1             | "The candidate is over budget."
+  ended_early      | 3             | "Can't tell: a build ended before its keys were done."
+  unmeasured       | 3             | "Can't tell: both builds left keys unanswered. Check the plan."
+  no_baseline      | 3             | no_baseline_text
+  too_few_trials   | 3             | "Can't tell: there were too few trials. Raise --trials."
+  unclear_slowdown | 3             | "Can't tell whether a slowdown is within its allowance."
+  unclear_budget   | 3             | "Can't tell whether the candidate is within its budget."
+  allowed          | 0             | "The candidate has slowdowns that are allowed by the plan."
 }
 
 const no_baseline_text =
@@ -114,7 +150,9 @@ pub fn Verdict.lists(self, row: Row) -> Bool {
   match self {
     :slower => row.is_slowdown()
     :over_budget => row.budget?.verdict == :over
+    :unclear_slowdown => row.excuse == :unclear
     :unclear_budget => row.budget?.verdict == :unclear
+    :allowed => row.excuse == :allowed
     :no_slowdown | :ended_early | :unmeasured | :no_baseline | :too_few_trials => false
   }
 }
@@ -157,8 +195,9 @@ spec fn count_with_delays(plan: Plan, trials: [Trial], action: Size) -> Int {
 }
 
 pub fn decide(plan: Plan, rows: [Row], trials: Both<List<Trial>>) -> Verdict {
-  claim (result is :slower)
-    == rows.any(row => row.measure is not :bytes and row.difference is :higher)
+  claim (result is :slower) == rows.any(
+    row => row.measure is not :bytes and row.difference is :higher and row.excuse is none
+  )
 
   // Missing evidence is never a pass.
   claim if result.exit_code == 0 {
@@ -179,7 +218,9 @@ pub fn decide(plan: Plan, rows: [Row], trials: Both<List<Trial>>) -> Verdict {
   if rows.any(row => row.is_unmeasured()) { return :unmeasured }
   if not unanswered_actions(plan, trials.baseline).is_empty() { return :no_baseline }
   if rows.any(row => row.difference is :too_few_trials) { return :too_few_trials }
+  if rows.any(row => Verdict.unclear_slowdown.lists(row)) { return :unclear_slowdown }
   if rows.any(row => Verdict.unclear_budget.lists(row)) { return :unclear_budget }
+  if rows.any(row => Verdict.allowed.lists(row)) { return :allowed }
   :no_slowdown
 }
 
