@@ -52,8 +52,7 @@ fn run(options: Options) -> u8 {
     if Terminal.is_terminal(:error) { io.print_error("trial {round} of {options.trials}") }
   })
 
-  rows = verdict.compare(schedule, trials)
-  conclusion = verdict.decide(schedule, rows, trials)
+  (rows, conclusion) = verdict.judge(schedule, trials)
   io.write_stdout(
     if options.csv {
       key_log.text(schedule, trials)

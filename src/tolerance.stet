@@ -2,6 +2,7 @@
 import ./coin
 import ./comparison { Both }
 import ./measure { Measure }
+import ./resample { is_above }
 import ./summary { percentile }
 
 // Microseconds for a delay, and otherwise a count.
@@ -19,6 +20,8 @@ pub data Tolerances {
 }
 
 pub fn Tolerances.allowance(self, action: Size, measure: Measure) -> Allowance? {
+  claim if measure is :unanswered | :bytes { result is none }
+
   if not measure.is_time { return none }
 
   @allowances.get((:action(action), measure))
@@ -32,9 +35,23 @@ pub fn Tolerances.budget(self, action: Size, measure: Measure) -> Amount? {
   @budgets.get((:action(action), measure)) else @budgets.get((:settings, measure))
 }
 
+// Whether the candidate's delay is known, and is no further above the baseline's than this allows.
+pub spec fn Allowance.covers(self, candidate: Int?, baseline: Int?) -> Bool {
+  delay = candidate else return false
+  usual = baseline else return true
+  delay - usual <= @micros or 100 * (delay - usual) <= @percent * usual
+}
+
 // Returns the longest delay that's allowed where the baseline has this one. An unanswered key's
 // delay stays unknown.
 pub fn Allowance.added_to(self, baseline: Int?) -> Int? {
+  claim (result is none) == (baseline is none)
+  claim if result is some(longest) {
+    every delay in Int.min_value()..=Int.max_value() {
+      (delay <= longest) == @covers(delay, baseline)
+    }
+  }
+
   delay = i128(try baseline)
   longest = delay + max(i128(@micros), delay * @percent / 100)
 
@@ -46,6 +63,8 @@ pub fn Allowance.added_to(self, baseline: Int?) -> Int? {
 pub type Excuse = allowed | unclear
 
 pub fn Allowance.excuse(self, medians: Both<Int?>) -> Excuse {
+  claim (result is :allowed) == @covers(medians.candidate, medians.baseline)
+
   // If the baseline's delay is past the timeout, any that's known is shorter.
   longest = @added_to(medians.baseline) else Int.max_value()
   if is_within(medians.candidate, longest) { :allowed } else { :unclear }
@@ -56,8 +75,23 @@ pub type BudgetVerdict = met | over | unclear
 pub data BudgetCheck { budget: Amount, trials_over: Size, verdict: BudgetVerdict }
 
 // `values` has the candidate's value in each trial.
+pub spec fn BudgetCheck.is_right_for(self, values: [Int?]) -> Bool {
+  over = values.count(value => is_above(value, @budget))
+  @trials_over == over and match @verdict {
+    :met => 2 * values.count(value => value is some(n) and n <= @budget) >= values.size
+    :over => 2 * over > values.size and coin.is_one_in_100(over, values.size)
+    :unclear => 2 * over > values.size and not coin.is_one_in_100(over, values.size)
+  }
+}
+
 pub fn check_budget(budget: Amount, values: [Int?]) -> BudgetCheck {
+  require not values.is_empty()
+  claim result.budget == budget and result.is_right_for(values)
+  claim (result.verdict is :met) == not is_above(percentile(values, 50), budget)
+
   trials_over = values.count(value => not is_within(value, budget))
+  proof median_is_over(values, budget)
+  proof within_or_over(values, budget)
   verdict: BudgetVerdict = if is_within(percentile(values, 50), budget) {
     :met
   } else if coin.is_rare(trials_over, values.size) {
@@ -67,6 +101,35 @@ pub fn check_budget(budget: Amount, values: [Int?]) -> BudgetCheck {
   }
 
   BudgetCheck { budget, trials_over, verdict }
+}
+
+// The median trial is over a budget just when more than half of the trials are.
+proof fn median_is_over(values: [Int?], budget: Int) {
+  require not values.is_empty()
+  claim is_above(percentile(values, 50), budget)
+    == (2 * values.count(value => is_above(value, budget)) > values.size)
+
+  within_or_over(values, budget)
+  if percentile(values, 50) is some(median) {
+    prove if median <= budget {
+      values.count(value => value is some(n) and n <= median)
+        <= values.count(value => value is some(n) and n <= budget)
+    }
+
+    prove if median > budget {
+      values.count(value => value is some(n) and n < median)
+        >= values.count(value => value is some(n) and n <= budget)
+    }
+  }
+
+  prove values.count(value => value is not none)
+    >= values.count(value => value is some(n) and n <= budget)
+}
+
+proof fn within_or_over(values: [Int?], budget: Int) {
+  claim values.count(value => value is some(n) and n <= budget)
+      + values.count(value => is_above(value, budget))
+    == values.size
 }
 
 // A value of none is a delay that falls on an unanswered key, which is beyond every limit.

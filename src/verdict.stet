@@ -26,6 +26,15 @@ pub fn Row.is_slowdown(self) -> Bool {
   @measure.is_slowdown and @difference is :higher and @excuse is none
 }
 
+// Only a real slowdown with an allowance above zero is excused, and the median trials say how.
+spec fn Row.is_fairly_excused(self) -> Bool {
+  excuse = @excuse else return true
+  allowance = @allowance else return false
+  @difference is :higher
+    and (allowance.micros > 0 or allowance.percent > 0)
+    and (excuse is :allowed) == allowance.covers(@medians.candidate, @medians.baseline)
+}
+
 // What one row is worked out from: its value in each trial of each build, and the plan's lines.
 data Series {
   action: Size,
@@ -53,7 +62,7 @@ fn measure_trials(plan: Plan, trials: [Trial], action: Size, measure: Measure) -
   trials.map(trial => measure.of(of_action(plan, trial, action)))
 }
 
-pub fn compare(plan: Plan, trials: Both<List<Trial>>) -> List<Row> {
+fn compare(plan: Plan, trials: Both<List<Trial>>) -> List<Row> {
   // There's one row for each measure of each action.
   claim result.size == plan.actions.size * Measure.all.size
   claim every index, row in result {
@@ -67,6 +76,16 @@ pub fn compare(plan: Plan, trials: Both<List<Trial>>) -> List<Row> {
     row.medians.baseline == percentile(baseline, 50)
       and row.medians.candidate == percentile(candidate, 50)
       and is_supported(row.difference, row.p_value, baseline, candidate)
+  }
+
+  // Each is judged by the plan's lines for its own action and measure.
+  claim every row in result {
+    row.allowance == plan.tolerances.allowance(row.action, row.measure)
+      and row.budget?.budget == plan.tolerances.budget(row.action, row.measure)
+      and row.is_fairly_excused()
+      and if row.budget is some(check) {
+        check.is_right_for(measure_trials(plan, trials.candidate, row.action, row.measure))
+      }
   }
 
   series = List.filled_by(plan.actions.size * Measure.all.size, index => {
@@ -105,6 +124,10 @@ fn Series.row(self, finding: Finding, retest: Finding) -> Row {
   claim result.medians.baseline == percentile(@values.baseline, 50)
   claim result.medians.candidate == percentile(@values.candidate, 50)
   claim result.difference == finding.difference and identical(result.p_value, finding.p_value)
+  claim result.allowance == @allowance and result.budget?.budget == @budget
+  claim result.is_fairly_excused()
+  claim if retest.difference is :higher { result.excuse is none }
+  claim if result.budget is some(check) { check.is_right_for(@values.candidate) }
 
   is_known = not @values.baseline.has(none) and not @values.candidate.has(none)
   has_enough_trials = finding.difference is not :too_few_trials
@@ -194,10 +217,20 @@ spec fn count_with_delays(plan: Plan, trials: [Trial], action: Size) -> Int {
   trials.count(trial => of_action(plan, trial, action).any(key => key.outcome is not :unanswered))
 }
 
-pub fn decide(plan: Plan, rows: [Row], trials: Both<List<Trial>>) -> Verdict {
+fn decide(plan: Plan, rows: [Row], trials: Both<List<Trial>>) -> Verdict {
   claim (result is :slower) == rows.any(
     row => row.measure is not :bytes and row.difference is :higher and row.excuse is none
   )
+
+  claim (result.exit_code == 1)
+    == (result is :slower or rows.any(row => row.budget?.verdict == :over))
+
+  // In a pass, every budget is met and every excused slowdown is allowed, and the verdict admits
+  // it.
+  claim if result.exit_code == 0 {
+    rows.all(row => row.excuse != :unclear and (row.budget is none or row.budget?.verdict == :met))
+      and (result is :allowed) == rows.any(row => row.excuse is not none)
+  }
 
   // Missing evidence is never a pass.
   claim if result.exit_code == 0 {
@@ -225,3 +258,32 @@ pub fn decide(plan: Plan, rows: [Row], trials: Both<List<Trial>>) -> Verdict {
 }
 
 fn ended_early(trials: [Trial]) -> Bool { trials.any(trial => trial.early_end is not none) }
+
+pub fn judge(plan: Plan, trials: Both<List<Trial>>) -> (List<Row>, Verdict) {
+  spec passes = result.1.exit_code == 0
+  claim result.0.size == plan.actions.size * Measure.all.size
+  claim every index, row in result.0 {
+    row.action == index / Measure.all.size and Int(row.measure) == index % Measure.all.size
+  }
+
+  // In a pass, at least half of the candidate's trials kept to each budget.
+  claim every row in result.0 {
+    if passes and plan.tolerances.budget(row.action, row.measure) is some(budget) {
+      values = measure_trials(plan, trials.candidate, row.action, row.measure)
+      2 * values.count(value => value is some(n) and n <= budget) >= values.size
+    }
+  }
+
+  // Any real slowdown is in a delay, and the candidate's median is known and within the allowance.
+  claim every row in result.0 {
+    if passes and row.measure is not :bytes and row.difference is :higher {
+      row.measure is not :unanswered
+        and plan.tolerances.allowance(row.action, row.measure) is some(allowance)
+        and allowance.covers(row.medians.candidate, row.medians.baseline)
+    }
+  }
+
+  rows = compare(plan, trials)
+  verdict = decide(plan, rows, trials)
+  (rows, verdict)
+}
