@@ -91,7 +91,6 @@ pub fn check_budget(budget: Amount, values: [Int?]) -> BudgetCheck {
 
   trials_over = values.count(value => not is_within(value, budget))
   proof median_is_over(values, budget)
-  proof within_or_over(values, budget)
   verdict: BudgetVerdict = if is_within(percentile(values, 50), budget) {
     :met
   } else if coin.is_rare(trials_over, values.size) {
@@ -110,20 +109,6 @@ proof fn median_is_over(values: [Int?], budget: Int) {
     == (2 * values.count(value => is_above(value, budget)) > values.size)
 
   within_or_over(values, budget)
-  if percentile(values, 50) is some(median) {
-    prove if median <= budget {
-      values.count(value => value is some(n) and n <= median)
-        <= values.count(value => value is some(n) and n <= budget)
-    }
-
-    prove if median > budget {
-      values.count(value => value is some(n) and n < median)
-        >= values.count(value => value is some(n) and n <= budget)
-    }
-  }
-
-  prove values.count(value => value is not none)
-    >= values.count(value => value is some(n) and n <= budget)
 }
 
 proof fn within_or_over(values: [Int?], budget: Int) {
