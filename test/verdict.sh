@@ -29,6 +29,11 @@ expect_exit 1 plan "$toy" "$toy --delay 0.15"
 expect_line '^completed p50 .* SLOWER$'
 expect_line '^The candidate is slower'
 
+printf 'allow 15s\nbudget bytes drawn 3\n' >> plan
+expect_exit 0 plan "$toy" "$toy --delay 0.15"
+expect_line '^completed p50 .* allowed$'
+expect_line '^budget bytes drawn +3 +3 +0 of 10 +met$'
+
 # The keys stay on schedule through a flood of redraws, so their lateness wouldn't give it away.
 printf 'size 160 50\ntimeout 10ms\nstartup 60s\nready\nshows y\naction a\npress j\nshows x\n' > plan
 flood="yes '$(printf 'y\033[?2026l')'"
@@ -49,3 +54,17 @@ done >> plan
 expect_exit 3 plan "$toy --mute --batch" "$toy --mute --batch" --trials 2
 [ "$(grep -cE '^(baseline|candidate) +1000 +0 +0 +1000$' out)" = 400 ]
 expect_line 'both builds left keys unanswered'
+
+# The same plan, with every line that it could have for each of its actions.
+for number in $(seq 200); do
+  printf 'action a%s\npress j 500 times\nshows "line {1,2..}"\nallow 1ms\n' "$number"
+  for row in 'first response p50' 'completed p50' 'completed p95' 'completed max'; do
+    printf 'allow %s 2ms or 10%%\nbudget %s 50ms\n' "$row" "$row"
+  done
+  printf 'budget unanswered keys 0\nbudget bytes drawn 0\n'
+done > actions
+head -n 7 plan | cat - actions > tolerant
+expect_exit 3 tolerant "$toy --mute --batch" "$toy --mute --batch" --trials 1
+[ "$(grep -cE '^allow .* 2ms or 10%$' out)" = 800 ]
+[ "$(grep -cE "^budget .* 1 of 1 +can't tell$" out)" = 1000 ]
+[ "$(grep -cE '^  a[0-9]+: first response p50, .*, unanswered keys$' out)" = 200 ]
