@@ -1,11 +1,7 @@
 # Notes
 
 ## Open questions
-- **Should a key that's unanswered in only some trials keep a row from being `allowed`?** By the
-  ticket's three steps it doesn't: such a trial is beyond the allowance like any other slow one, and
-  the median trial decides. So a candidate that's within its allowance in six trials of ten, and
-  drops a key in four, can pass, as one with no slowdown and the same drops always could. A
-  `budget unanswered keys 0` goes by the median trial too.
+None.
 
 ## Rules that always hold
 1. A stall can't hide my later waits, even when my plan comes back to a screen that it has already
@@ -17,12 +13,15 @@
 4. A key isn't called finished without proof: the screen has to change after it was typed.
 5. Dropping slow keys can't make a build look faster: an unanswered key ranks as slower than any
    other.
-6. Noise isn't called a slowdown, and too little data isn't called a pass.
+6. Noise isn't called a slowdown, even when `--fail-fast` looks after every round, and too little
+   data isn't called a pass.
 7. A run with nothing to compare the candidate with is never a pass.
 8. A run never passes if the candidate's median trial is over a budget, or has a real slowdown
    beyond its allowance.
 9. No allowance excuses an unanswered key, and neither an allowance nor a budget makes a pass out of
    too little data.
+10. A run that's stopped early is never a pass, and its report names what was slower or over budget.
+11. Both builds get the same number of whole trials, and every trial that ran is counted.
 
 ## Other rules
 - A redraw is all the output that one wake-up finds, up to 64 KB, or one synchronized update. A
@@ -45,6 +44,8 @@
 - The test is run again just once, with every row's allowance added, even where a row wasn't slower.
   A percentage is of each baseline trial's own value. One that rounds down to nothing in every trial
   is an allowance of zero.
+- A key that's unanswered in only some trials doesn't keep a row from being `allowed`. The median
+  trial decides.
 - The two amounts around `or` may be of either kind, in either order.
 - A budget that's longer than the timeout is refused even if every action has its own in its place.
 - The tool can't tell if a build ended before its keys were done, if both builds leave keys of the
@@ -59,3 +60,10 @@
 - A build gets `TERM=xterm-256color` and no `COLUMNS` or `LINES`, and its terminal queries are
   answered. After a trial it gets SIGHUP, and within a second it's killed with all that it started.
 - The same measurements always get the same verdict.
+- `--fail-fast` asks for more evidence than the report does, so it can go on past a round whose
+  report would have failed. The odds that it needs grow with the round and, for a slowdown, with the
+  number of actions, but don't depend on `--trials`.
+- A candidate "plainly fails in every trial" if, in one row, each of its trials is over the budget,
+  or is above every one of the baseline's plus the allowance.
+- `--fail-fast` doesn't stop for a build that ended early, unless the keys that it left unanswered
+  make the candidate slower or over budget.
