@@ -240,10 +240,20 @@ fn add_editors(old_cost: Int, new_cost: Int) {
 
 // Makes new take 40 ms over each key in its first `slow_trials` trials, and `usual` ms after that.
 fn with_slow_trials(slow_trials: Int, usual: Int, run: fn() -> CommandResult) -> CommandResult {
-  add_editor("new", [if slow_trials > 0 { 40 } else { usual }; 3])
+  with_odd_trials(slow_trials, [40; 3], [usual; 3], run)
+}
+
+// Gives new the `odd` costs in its first `count` trials, and the `usual` ones after that.
+fn with_odd_trials(
+  count: Int,
+  odd: [Int],
+  usual: [Int],
+  run: fn() -> CommandResult,
+) -> CommandResult {
+  add_editor("new", if count > 0 { odd } else { usual })
   (result, _) = tasks.race(run, () => {
-    while Exec.calls.size < 2 * slow_trials and tasks.sleep(100ms) is :woke {}
-    add_editor("new", [usual; 3])
+    while Exec.calls.size < 2 * count and tasks.sleep(100ms) is :woke {}
+    add_editor("new", usual)
     _ = tasks.sleep(1h)
   })
 
@@ -391,6 +401,16 @@ test "no allowance excuses an unanswered key" {
     expect result.exit_code == 1
     expect report_line(result, "completed max").ends_with(" SLOWER")
     expect report_line(result, "unanswered keys").ends_with(" MORE")
+  })
+}
+
+test "a key that's dropped in only some trials can pass, and the report shows it" {
+  with_tool(() => {
+    add_editor("old", [10; 3])
+    result = with_odd_trials(4, [10; 2], [10; 3], () => run_down("budget unanswered keys 0"))
+    expect result.exit_code == 0
+    expect report_line(result, "candidate") == "candidate 30 26 0 4"
+    expect report_line(result, "budget") == "budget unanswered keys 0 0 4 of 10 met"
   })
 }
 
