@@ -18,15 +18,15 @@ spec fn with_fewer_tails(tails: Int, tosses: Int) -> Int {
   }
 }
 
-// Whether a fair coin would give this many heads, or more, at most once in 100.
-pub spec fn is_one_in_100(heads: Int, tosses: Int) -> Bool {
-  tosses >= 0 and 100 * with_fewer_tails(tosses - heads + 1, tosses) <= big.power(2, tosses)
+// Whether a fair coin would give this many heads, or more, at most once in `odds`.
+pub spec fn is_one_in(odds: Int, heads: Int, tosses: Int) -> Bool {
+  tosses >= 0 and odds * with_fewer_tails(tosses - heads + 1, tosses) <= big.power(2, tosses)
 }
 
 // The outcomes are counted exactly, and there are too many for an Int from 63 tosses on.
-pub fn is_rare(heads: Size, tosses: Size) -> Bool {
+pub fn is_rare(heads: Size, tosses: Size, odds: Int = 100) -> Bool {
   require heads <= tosses
-  claim result == is_one_in_100(heads, tosses)
+  claim result == is_one_in(odds, heads, tosses)
 
   var outcomes = Integer.from_int(0), with_this_many = Integer.from_int(1)
   proof edge_of_triangle(0, tosses)
@@ -41,7 +41,7 @@ pub fn is_rare(heads: Size, tosses: Size) -> Bool {
     with_this_many = division.quotient
   }
 
-  outcomes.mul_int(100).compare(Integer.from_int(1).shl(tosses)) <= 0
+  outcomes.mul_int(odds).compare(Integer.from_int(1).shl(tosses)) <= 0
 }
 
 proof fn edge_of_triangle(tails: Int, tosses: Int) {

@@ -12,9 +12,10 @@ test "nothing is rare in six tosses or fewer" {
 }
 
 test "the answer matches a count of every outcome" {
-  tosses = each(1..=14)
+  (tosses, odds) = (each(1..=14), each(2, 100, 4096, 4097))
   outcomes = List.filled_by(1 << tosses, outcome => Int(u64(outcome).count_ones()))
   for heads in 0..=tosses {
-    expect is_rare(heads, tosses) == (100 * outcomes.count(each => each >= heads) <= outcomes.size)
+    expect is_rare(heads, tosses, odds)
+      == (odds * outcomes.count(each => each >= heads) <= outcomes.size)
   }
 }

@@ -79,8 +79,8 @@ pub spec fn BudgetCheck.is_right_for(self, values: [Int?]) -> Bool {
   over = values.count(value => is_above(value, @budget))
   @trials_over == over and match @verdict {
     :met => 2 * values.count(value => value is some(n) and n <= @budget) >= values.size
-    :over => 2 * over > values.size and coin.is_one_in_100(over, values.size)
-    :unclear => 2 * over > values.size and not coin.is_one_in_100(over, values.size)
+    :over => 2 * over > values.size and coin.is_one_in(100, over, values.size)
+    :unclear => 2 * over > values.size and not coin.is_one_in(100, over, values.size)
   }
 }
 
