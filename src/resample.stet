@@ -94,9 +94,13 @@ fn difference(can_decide: Bool, chance: F64, real_lead: Int) -> Difference {
 fn rank_scores(values: [Int?]) -> List<Int> {
   claim result == values.map(value => score(value, values))
 
-  values.map(value => {
-    values.count(other => is_less(other, value)) - values.count(other => is_less(value, other))
-  })
+  values.map(value => score_of(value, values))
+}
+
+pub fn score_of(value: Int?, others: [Int?]) -> Int {
+  claim result == score(value, others)
+
+  others.count(other => is_less(other, value)) - others.count(other => is_less(value, other))
 }
 
 fn is_less(value: Int?, other: Int?) -> Bool {
