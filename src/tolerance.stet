@@ -118,4 +118,4 @@ proof fn within_or_over(values: [Int?], budget: Int) {
 }
 
 // A value of none is a delay that falls on an unanswered key, which is beyond every limit.
-fn is_within(value: Int?, limit: Int) -> Bool { value is some(number) and number <= limit }
+pub fn is_within(value: Int?, limit: Int) -> Bool { value is some(number) and number <= limit }
