@@ -2,6 +2,8 @@
 import error
 import ./plan { Plan }
 import ./trial { NotReady, Trial }
+import ./verdict { Row, Verdict, judge }
+import ./watch { Watch }
 
 pub type Build = baseline | candidate
 
@@ -21,33 +23,59 @@ pub fn Both.map<T, U>(self, f: fn(T) -> U) -> Both<U> {
 
 pub data BuildFailed { build: Build, why: Text, screen: Text = "" }
 
-// Runs `count` trials of each build. `announce` is given each round's number before it begins.
+// The trials that ran, and what they show.
+pub data Comparison { trials: Both<List<Trial>>, rows: List<Row>, verdict: Verdict }
+
+// Runs `count` trials of each build, or with `fail_fast`, stops once the candidate has clearly
+// failed. `announce` is given each round's number before it begins.
 pub fn run_trials(
   commands: Both<List<Text>>,
   plan: Plan,
   count: Int,
+  fail_fast: Bool,
   announce: fn(Int),
-) -> Both<List<Trial>> {
+) -> Comparison {
+  spec ran = result.trials
+
   // The builds take turns, the baseline first.
   claim before trial.run(command, _) {
     command == if trial.run.calls.size % 2 == 0 { commands.baseline } else { commands.candidate }
   }
 
-  // Each build gets `count` trials, and each of them came from its own command.
+  // Each build gets as many trials as the other, and each of them came from its own command.
   claim if succeeds {
-    result.baseline.size == max(count, 0) == result.candidate.size
-      and every each in result.baseline { is_from(each, commands.baseline) }
-      and every each in result.candidate { is_from(each, commands.candidate) }
+    ran.baseline.size == ran.candidate.size
+      and every each in ran.baseline { is_from(each, commands.baseline) }
+      and every each in ran.candidate { is_from(each, commands.candidate) }
+  }
+
+  // That's `count` trials, unless `fail_fast` stopped a run that had failed.
+  claim if succeeds and ran.baseline.size != max(count, 0) {
+    fail_fast and ran.baseline.size < count and result.verdict.exit_code == 1
   }
 
   var trials = Both { baseline: List<Trial>(), candidate: List<Trial>() }
+  var watch = if fail_fast { Watch.new(plan) } else { none }
   for round in 0..count {
     announce(round + 1)
     trials.baseline.push(run_build(:baseline, commands, plan))
     trials.candidate.push(run_build(:candidate, commands, plan))
+
+    edit watching = watch else continue
+    watching.add(plan, trials.map(build => build[round]))
+    if watching.is_clear_failure() {
+      // The watch only estimates what the report will say, so the report has the last word.
+      so_far = conclude(plan, trials)
+      if so_far.verdict.exit_code == 1 { return so_far }
+    }
   }
 
-  trials
+  conclude(plan, trials)
+}
+
+fn conclude(plan: Plan, trials: Both<List<Trial>>) -> Comparison {
+  (rows, verdict) = judge(plan, trials)
+  Comparison { trials, rows, verdict }
 }
 
 spec fn is_from(measured: Trial, command: [Text]) -> Bool {

@@ -4,12 +4,11 @@ import io
 import net
 import shlex
 import unix
-import ./comparison { Both, Build, BuildFailed, run_trials }
+import ./comparison { Both, Build, BuildFailed, Comparison, run_trials }
 import ./key_log
 import ./plan { Plan, PlanError }
 import ./pty
 import ./report
-import ./verdict
 
 // Times each key in PLAN on two builds of a terminal program, and says whether they really differ.
 // BASELINE and CANDIDATE are commands, as in 'old/edit notes.txt'.
@@ -19,6 +18,7 @@ data Options {
   candidate: Text,
   trials: TrialCount = 10,  // how many times to run each build
   csv: Bool,                // list every key as CSV, in place of the report
+  fail_fast: Bool,          // stop once it's clear that the candidate is slower or over budget
 }
 
 type TrialCount = Int where it >= 1, "has to be at least 1"
@@ -48,20 +48,25 @@ fn run(options: Options) -> u8 {
     candidate: command_words(:candidate, options.candidate),
   }
 
-  trials = run_trials(commands, schedule, options.trials, round => {
-    if Terminal.is_terminal(:error) { io.print_error("trial {round} of {options.trials}") }
-  })
-
-  (rows, conclusion) = verdict.judge(schedule, trials)
-  io.write_stdout(
-    if options.csv {
-      key_log.text(schedule, trials)
-    } else {
-      report.text(schedule, trials, rows, conclusion)
-    }
+  Comparison { trials, rows, verdict } = run_trials(
+    commands,
+    schedule,
+    options.trials,
+    options.fail_fast,
+    round => {
+      if Terminal.is_terminal(:error) { io.print_error("trial {round} of {options.trials}") }
+    },
   )
 
-  conclusion.exit_code
+  stopped = report.stopped(trials.baseline.size, options.trials)
+  if options.csv {
+    io.write_stdout(key_log.text(schedule, trials))
+    if stopped is some(line) { io.print_error(line) }
+  } else {
+    io.write_stdout(report.text(schedule, trials, rows, verdict, stopped))
+  }
+
+  verdict.exit_code
 }
 
 fn main() -> u8 {

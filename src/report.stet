@@ -17,7 +17,22 @@ table Column | percent: Percent {
   max        | 100
 }
 
-pub fn text(plan: Plan, trials: Both<List<Trial>>, rows: [Row], verdict: Verdict) -> Text {
+// Returns the line for a run that was stopped early, or none if it wasn't.
+pub fn stopped(trials_run: Size, trials_asked: Int) -> Text? {
+  if trials_run < trials_asked {
+    "Stopped after {trials_run} of {trials_asked} trials."
+  } else {
+    none
+  }
+}
+
+pub fn text(
+  plan: Plan,
+  trials: Both<List<Trial>>,
+  rows: [Row],
+  verdict: Verdict,
+  stop_line: Text?,
+) -> Text {
   timeout = plan.settings.timeout
   var report = ""
   for action in 0..plan.actions.size {
@@ -33,7 +48,9 @@ pub fn text(plan: Plan, trials: Both<List<Trial>>, rows: [Row], verdict: Verdict
     for note in notes(plan, trials.of(build)) { report.add("The {build.name} {note}\n") }
   }
 
-  report.add("{lateness(trials)}{verdict.text}\n")
+  report.add(lateness(trials))
+  if stop_line is some(line) { report.add("{line}\n") }
+  report.add("{verdict.text}\n")
   if verdict is :no_baseline {
     for action in unanswered_actions(plan, trials.baseline) {
       report.add("  {action_name(plan, action)}\n")
