@@ -49,14 +49,30 @@ pub fn run_trials(
       and every each in ran.candidate { is_from(each, commands.candidate) }
   }
 
-  // That's `count` trials, unless `fail_fast` stopped a run that had failed.
+  // Every trial that was started is whole and is counted, and the verdict is on all of them.
+  claim if succeeds {
+    trial.run.calls.size == ran.baseline.size + ran.candidate.size
+      and are_whole(ran.baseline, plan)
+      and are_whole(ran.candidate, plan)
+      and identical((result.rows, result.verdict), judge(plan, ran))
+  }
+
+  // That's `count` trials each, unless `fail_fast` stopped the run. Then it isn't a pass, and has a
+  // row to name as slower or over budget.
   claim if succeeds and ran.baseline.size != max(count, 0) {
-    fail_fast and ran.baseline.size < count and result.verdict.exit_code == 1
+    fail_fast
+      and ran.baseline.size < count
+      and result.verdict.exit_code == 1
+      and result.verdict is :slower | :over_budget
+      and result.rows.any(row => result.verdict.lists(row))
   }
 
   var trials = Both { baseline: List<Trial>(), candidate: List<Trial>() }
   var watch = if fail_fast { Watch.new(plan) } else { none }
   for round in 0..count {
+    invariant trial.run.calls.size == 2 * round
+    invariant are_whole(trials.baseline, plan) and are_whole(trials.candidate, plan)
+
     announce(round + 1)
     trials.baseline.push(run_build(:baseline, commands, plan))
     trials.candidate.push(run_build(:candidate, commands, plan))
@@ -76,6 +92,10 @@ pub fn run_trials(
 fn conclude(plan: Plan, trials: Both<List<Trial>>) -> Comparison {
   (rows, verdict) = judge(plan, trials)
   Comparison { trials, rows, verdict }
+}
+
+spec fn are_whole(trials: [Trial], plan: Plan) -> Bool {
+  every each in trials { each.results.size == plan.keys.size }
 }
 
 spec fn is_from(measured: Trial, command: [Text]) -> Bool {

@@ -1,20 +1,26 @@
 // Follows how far the candidate's trials are above the baseline's as they come in, and says when
 // that's too far to be chance. It ranks trials as the resampling does, but needs no shuffles.
 import ./comparison { Both }
-import ./resample { score_of }
+import ./resample { margin, margin_over_one, margins_add, score_of }
 
 pub type Lead {
   pub readonly values: Both<List<Int?>> = Both { baseline: [], candidate: [] },
   pub readonly pairs: Int = 0,  // How many more have the candidate's trial above than below.
 }
+  claim @pairs == margin(@values.candidate, @values.baseline)
 
 pub fn Lead.new() -> Lead { Lead {} }
 
 // Takes in one more trial of each build.
 pub fn Lead.add(edit self, round: Both<Int?>) {
+  claim @values.baseline == old @values.baseline + [round.baseline]
+  claim @values.candidate == old @values.candidate + [round.candidate]
+
   @pairs += score_of(round.candidate, @values.baseline)
   @values.candidate.push(round.candidate)
   @pairs -= score_of(round.baseline, @values.candidate)
+  proof margins_add(@values.candidate, @values.baseline, [round.baseline])
+  proof margin_over_one(@values.candidate, round.baseline)
   @values.baseline.push(round.baseline)
 }
 

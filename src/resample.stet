@@ -120,11 +120,11 @@ fn candidate_lead(values: Both<List<Int?>>) -> Int {
   scores[..values.candidate.size].sum()
 }
 
-proof fn margins_add(ours: [Int?], first: [Int?], second: [Int?]) {
+pub proof fn margins_add(ours: [Int?], first: [Int?], second: [Int?]) {
   claim margin(ours, first + second) == margin(ours, first) + margin(ours, second)
 }
 
-proof fn margin_over_one(ours: [Int?], other: Int?) {
+pub proof fn margin_over_one(ours: [Int?], other: Int?) {
   claim margin(ours, [other]) == -score(other, ours)
 }
 

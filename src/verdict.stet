@@ -266,6 +266,9 @@ pub fn judge(plan: Plan, trials: Both<List<Trial>>) -> (List<Row>, Verdict) {
     row.action == index / Measure.all.size and Int(row.measure) == index % Measure.all.size
   }
 
+  // A failure has a row to show for it.
+  claim if result.1.exit_code == 1 { result.0.any(row => result.1.lists(row)) }
+
   // In a pass, at least half of the candidate's trials kept to each budget.
   claim every row in result.0 {
     if passes and plan.tolerances.budget(row.action, row.measure) is some(budget) {
