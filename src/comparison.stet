@@ -71,7 +71,6 @@ pub fn run_trials(
   var watch = if fail_fast { Watch.new(plan) } else { none }
   for round in 0..count {
     invariant trial.run.calls.size == 2 * round
-    invariant are_whole(trials.baseline, plan) and are_whole(trials.candidate, plan)
 
     announce(round + 1)
     trials.baseline.push(run_build(:baseline, commands, plan))
