@@ -1,0 +1,37 @@
+#!/bin/sh
+# Tries --fail-fast on real builds, and on a plan of many actions.
+set -eu
+
+toy="python3 '$(dirname "$0")/toy_editor.py'"
+
+# Runs the program with the option, saves its output in out and err, and checks its exit code.
+expect_exit() {
+  expected=$1
+  shift
+  code=0
+  "$PROGRAM" --fail-fast "$@" > out 2> err || code=$?
+  [ "$code" = "$expected" ] || { echo "expected exit code $expected, got $code"; cat out err; exit 1; }
+}
+
+# Sets `rounds` from the line in this file that says that the run was stopped.
+expect_stopped() {
+  rounds=$(sed -n 's/^Stopped after \([0-9]*\) of 1000 trials\.$/\1/p' "$1")
+  [ -n "$rounds" ] && [ "$rounds" -le 20 ] || { echo "not stopped in 20 rounds"; tail "$1"; exit 1; }
+}
+
+printf 'pause 10ms\ntimeout 20s\nstartup 60s\nready\nshows ">"\naction a\ntype a\ncursor after a\n' > plan
+expect_exit 1 plan "$toy" "$toy --delay 0.2" --trials 1000 --csv
+expect_stopped err
+[ "$(wc -l < out)" -eq $((1 + 2 * rounds)) ]
+
+# 200 actions, for builds that answer none of their keys. Only the last has a budget.
+printf 'every 20us\npause 100us\ntimeout 10ms\nstartup 60s\nready\nshows ">"\n' > plan
+for number in $(seq 200); do
+  printf 'action a%s\npress j 10 times\nshows "line {1,2..}"\n' "$number"
+done >> plan
+echo 'budget unanswered keys 9' >> plan
+expect_exit 1 plan "$toy --mute --batch" "$toy --mute --batch" --trials 1000
+expect_stopped out
+[ "$(grep -cE "^(baseline|candidate) +$((10 * rounds)) " out)" = 400 ]
+[ "$(tail -n 2 out)" = "The candidate is over budget.
+  a200: unanswered keys" ]
