@@ -10,16 +10,17 @@ expect_exit() {
   shift
   code=0
   "$PROGRAM" --fail-fast "$@" > out 2> err || code=$?
-  [ "$code" = "$expected" ] || { echo "expected exit code $expected, got $code"; cat out err; exit 1; }
+  [ "$code" = "$expected" ] || { echo "expected exit $expected, got $code"; cat out err; exit 1; }
 }
 
 # Sets `rounds` from the line in this file that says that the run was stopped.
 expect_stopped() {
   rounds=$(sed -n 's/^Stopped after \([0-9]*\) of 1000 trials\.$/\1/p' "$1")
-  [ -n "$rounds" ] && [ "$rounds" -le 20 ] || { echo "not stopped in 20 rounds"; tail "$1"; exit 1; }
+  [ -n "$rounds" ] && [ "$rounds" -le 20 ] || { echo "not stopped in time"; tail "$1"; exit 1; }
 }
 
-printf 'pause 10ms\ntimeout 20s\nstartup 60s\nready\nshows ">"\naction a\ntype a\ncursor after a\n' > plan
+printf 'pause 10ms\ntimeout 20s\nstartup 60s\nready\nshows ">"\n' > plan
+printf 'action a\ntype a\ncursor after a\n' >> plan
 expect_exit 1 plan "$toy" "$toy --delay 0.2" --trials 1000 --csv
 expect_stopped err
 [ "$(wc -l < out)" -eq $((1 + 2 * rounds)) ]
