@@ -82,9 +82,9 @@ These follow README.md or NOTES.md, but each could hurt a user. I saw them all.
 2. **A drifting machine hides a slowdown that's there in every round.** The baseline took 10 ms plus
    1 ms for each round, and the candidate always 3 ms more. With `--trials 40 --fail-fast`, all 40
    rounds ran, and the exit was 0. Should a trial be compared with the other one of its round?
-3. **`--fail-fast` can run past 20 rounds on a plain failure.** With four actions, one going from 5 ms
-   to 50 ms, and two baseline trials at 60 ms, it stopped after 23. That's outside NOTES.md's
-   reading of "plainly fails in every trial", but may not be outside the ticket's.
+3. **`--fail-fast` can take 23 rounds on a plain failure.** One of four actions went from 5 ms to
+   50 ms, and two baseline trials took 60 ms. The ticket promises 20 rounds for a candidate that
+   "plainly fails in every trial", and NOTES.md's reading of that leaves this case out.
 4. **A crash after the last key isn't mentioned.** A candidate that drew its last change and then
    died of SIGSEGV, in all ten trials, passed. Should a death by a signal be reported?
 5. **The echo can still count, though SPEC.md says "never".** A build that draws nothing for any key
