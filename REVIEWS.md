@@ -98,3 +98,167 @@ These follow README.md or NOTES.md, but each could hurt a user. I saw them all.
    during `sleep .3`, and to a build that skipped redraws in a plan that goes down and up. README.md
    gives those two. It doesn't give a third: once `❤️`, `👍🏽` or `🇩🇪` is typed in Vim, `cursor after
    {typed}` doesn't hold for the keys that follow.
+
+## 2027-01-07, at 480989b
+
+The review above was mostly of the verdict, so this one is of the measuring. I ran the released tool
+with long pauses, under `nice`, on large screens, and on builds that run inside tmux or open the
+terminal themselves. I compared 27 groups of escape sequences with tmux, and checked the bytes of 75
+keys in five keyboard modes. I found five bugs. The first three give a wrong verdict.
+
+These were all sound: equal builds over 600 trials with 128 descriptors, a crash that leaves a
+helper on the terminal, a build that exits as it draws, a plan from a link or a pipe, a full disk,
+and killing the tool, which left no process.
+
+### Bug 3: after a long pause, the tool's own lateness turns the verdict round
+
+README.md advises a `pause` that's longer than any stall. Here the baseline answers at once. The
+candidate sleeps 1 ms first, and also draws a clock while it's idle.
+
+    cat > pause.plan <<'END'
+    pause 5s
+    ready
+      shows "line 1"
+    action down
+      pause 50ms
+      press j
+      shows "line 2"
+    END
+    cat > slow.py <<'END'
+    import os, select, sys, time, tty
+    ms, has_clock = float(sys.argv[1]), sys.argv[2:]
+    tty.setraw(0)
+    os.write(1, b"line 1")
+    for line in range(2, 99):
+        while has_clock and not select.select([0], [], [], 0.13)[0]:
+            os.write(1, time.strftime("\r\t\t%X").encode())
+        os.read(0, 1)
+        if ms: time.sleep(ms / 1000)
+        os.write(1, b"\rline %d" % line)
+    END
+    keylag pause.plan "python3 slow.py 0" "python3 slow.py 1 clock"
+
+**Right:** exit 1, with about 0.3 ms against 1.5 ms, which is what `pause 50ms` gives. README.md
+says that the tool's lateness is typically 0.1 ms, and the machine was idle.
+
+**Seen:** exit 0 in every run. The CSV shows the baseline's keys typed 2 to 4 ms late, and the
+candidate's 0.1 ms. The report's line on lateness pools the two builds, so it doesn't show that.
+
+    completed p50         3.57ms     1.44ms  -2.13ms  -2.21ms to -1.05ms  <0.001  faster
+    ...
+    The delays include the time that keys were typed late: p50 0.17ms, max 3.52ms.
+    No slowdown stands out from the noise.
+
+- Under `nice`, keys were up to 20 ms late, and a candidate that slept 5 ms passed as `faster`.
+- With `budget completed p50 1ms`, the build that answers at once was `OVER` in 10 trials of 10.
+- A candidate that only removes the clock was `SLOWER` by 3.2 ms. With `pause 2s` that was 0.3 ms,
+  or 2.2 ms under `nice`.
+
+### Bug 4: on a large screen, a candidate that's twice as fast is called slower
+
+Use TICKET.md's plan E. The baseline takes 0.3 ms. The candidate hides the cursor first, in a write
+of its own, and is done in 0.15 ms. 320 by 90 is about a full screen on a 4K display.
+
+    cat > busy.py <<'END'
+    import os, sys, time, tty
+    tty.setraw(0)
+    os.write(1, b"line 1")
+    for line in range(2, 99):
+        os.read(0, 1)
+        end = time.perf_counter() + float(sys.argv[1]) / 1000
+        if sys.argv[2:]: os.write(1, b"\x1b[?25l")
+        while time.perf_counter() < end: pass
+        os.write(1, b"\rline %d\x1b[?25h" % line)
+    END
+    (echo size 320 90; cat E.plan) > large.plan
+    keylag large.plan "python3 busy.py 0.3" "python3 busy.py 0.15 hide"
+
+**Right:** exit 0 and `faster`, as in all five runs at 80 by 24. Neither build knows the size.
+
+**Seen:** exit 1 in all five runs, with no warning. README.md admits that output can be read late,
+but the report only says so from 10 ms up, while any difference at all fails the run.
+
+    completed p50         0.63ms     0.94ms  +0.31ms  +0.25ms to +0.45ms  <0.001  SLOWER
+
+With the builds swapped, the slower one was `faster` in that row. At 240 by 67, a screen full of
+Russian text or box lines made the extra write look 0.2 ms slower, and one of English didn't. I ran
+each of those once.
+
+### Bug 5: a build that scrolls within margins is said to answer nothing
+
+A build is told `TERM=xterm-256color`, whose terminfo has left and right margins (`smglr`). Here the
+candidate is Vim, set to use them to scroll one side of a split.
+
+    seq 5000 > numbers.txt
+    cat > split.plan <<'END'
+    timeout 500ms
+    ready
+      shows "5000L"
+    action split
+      press ctrl+w v
+      row 1 shows "|1"
+    action scroll
+      press ctrl+e 5 times
+      row 22 shows {23,24..}
+      row 1 shows "|1"
+    END
+    cat > margins.vim <<'END'
+    let &t_ti .= "\e[?69h"
+    let &t_CV = "\e[%i%p1%d;%p2%ds"
+    END
+    vim='vim -u NONE -N -n -i NONE numbers.txt'
+    keylag split.plan "$vim" "$vim --cmd 'so margins.vim'"
+
+**Right:** every key is answered. Vim sets the margins to columns 1 and 40, scrolls, and draws the
+new line, so the right-hand window stays put. I read that from its output, as I had no xterm to try.
+
+**Seen:** exit 1, with all 50 of the candidate's `scroll` keys unanswered. The tool's screen scrolls
+whole rows, as it also does after `tput smglr 0 1; tput indn 1`. No document names this limit.
+
+### Bug 6: a build that opens the terminal itself is killed, and said to have ended
+
+A picker reads its list from standard input, prints the choice, and draws on `/dev/tty`.
+
+    cat > picker.py <<'END'
+    import os, tty
+    terminal = os.open("/dev/tty", os.O_RDWR)
+    tty.setraw(terminal)
+    os.write(terminal, b"line 1")
+    for line in range(2, 99):
+        os.read(terminal, 1)
+        os.write(terminal, b"\rline %d" % line)
+    END
+    picker="sh -c 'exec python3 picker.py < numbers.txt > choice 2> log'"
+    keylag E.plan "$picker" "$picker"
+
+**Right:** it's measured, as it is without `exec`, or without `2> log`. README.md's own wrapper uses
+`exec`.
+
+**Seen:** exit 2 in every run, with `it ended with signal 1 before it was ready`. It hadn't ended.
+
+### Bug 7: `press shift+;` sends `;`
+
+**Right:** `:`, or a refusal at that line, since it depends on the keyboard. NOTES.md says that keys
+are sent as xterm sends them.
+
+**Seen:** the plan is accepted, and the shift is dropped. So a Vim plan with `row 24 shows :` ends
+with 3 and no hint of why. `shift+1` sends `1` and `shift+é` sends `é`, though `shift+g` sends `G`.
+
+### More for the owner to decide
+
+9. **A baseline that drops one key hides a large slowdown.** It ignored the first of 20 `j`s, 100 ms
+   apart, and took 1 ms for the others. Each redraw counted for the key before, so it got 101 ms. A
+   candidate that took 80 ms was `faster`, and the exit was 0. Should a run pass if the baseline's
+   median trial left a key unanswered?
+10. **Inside tmux, the inner terminal's echo counts.** The candidate was `tmux new 'printf "> ";
+    sleep 60'`, which never reads a key. All its typed keys were answered in 0.5 ms, and it passed
+    as faster than a working editor in tmux. README.md's part on the echo doesn't mention this.
+11. **One dropped key can spoil all the rest,** though NOTES.md says that it doesn't. A plan opened
+    and closed a menu four times, and the build ignored only the first key. With `pause 1100ms` all
+    eight keys were unanswered, and with the default, six got 600 ms. That follows README.md's rule.
+12. **A crash can answer a key.** The last action was `press ctrl+c` with `hides "-- INSERT --"`,
+    and Vim died of SIGSEGV on that key in every trial. It cleared the screen as it died, so the key
+    was answered. With `allow 1ms` the exit was 0. This adds to point 4.
+13. **Some queries get no answer,** though NOTES.md says that they're answered. Among them are the
+    terminal's version (`CSI > c`), its size (`CSI 18 t`) and its palette (`OSC 4`). A build that
+    waits for one would be timed on that wait.
