@@ -167,7 +167,9 @@ const up = """
 
 // Makes a build that takes this many milliseconds over each of the first j keys, and then over each
 // of the first k keys. It ignores the rest.
-fn add_editor(name: Str, downs: [Int], ups: [Int] = []) {
+fn add_editor(name: Str, downs: [Int], ups: [Int] = []) { Exec.register(name, editor(downs, ups)) }
+
+fn editor(downs: [Int], ups: [Int] = []) -> Script {
   var steps: List<ScriptStep> = [:stdout("line 1")]
   for index, cost in downs {
     steps += [:read_until("j"), :sleep(cost * 1ms), :stdout("\rline {index + 2}")]
@@ -177,7 +179,7 @@ fn add_editor(name: Str, downs: [Int], ups: [Int] = []) {
     steps += [:read_until("k"), :sleep(cost * 1ms), :stdout("\r\nup {index + 1}")]
   }
 
-  Exec.register(name, Script { steps: steps + [:sleep(1h)] })
+  Script { steps: steps + [:sleep(1h)] }
 }
 
 const no_baseline =
@@ -456,6 +458,46 @@ test "the report gives each action's own lines, and its ending keeps the verdict
         up: {all_delays}
 
       """)
+  })
+}
+
+// Makes a build take 60 ms over each key in its next two trials, and 5 ms after that.
+fn add_cold_editor(name: Str) {
+  add_editor(name, [5; 3])
+  for _ in 0..2 { Exec.register_once(name, editor([60; 3])) }
+}
+
+test "two slow trials of the baseline don't hide a slowdown that's in every trial" {
+  (cost, settings) = each((40, ""), (15, ""), (40, "allow 34ms"))
+  with_tool(() => {
+    add_cold_editor("old")
+    add_editor("new", [cost; 3])
+    result = run_down(settings)
+    expect result.exit_code == 3
+    expect report_line(result, "completed p50").ends_with(" can't tell")
+    expect ending(result)
+      == "Can't tell whether the baseline's slowest trials hide a slowdown.\n"
+        + "  down: {all_delays}\n"
+
+    add_cold_editor("old")
+    expect run_down(settings, options: "--csv").exit_code == 3
+  })
+}
+
+test "slow trials of the baseline don't fail a candidate that's within its allowance" {
+  allowance = each("50ms", "35ms", "700%")
+  with_tool(() => {
+    add_cold_editor("old")
+    add_editor("new", [40; 3])
+    expect run_down("allow {allowance}").exit_code == 0
+  })
+}
+
+test "two slow trials of the candidate aren't a slowdown" {
+  with_tool(() => {
+    add_editor("old", [40; 3])
+    add_cold_editor("new")
+    expect run_down("").exit_code == 0
   })
 }
 
