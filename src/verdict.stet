@@ -1,6 +1,7 @@
 // Compares the two builds on each measure of each action, and reaches one verdict.
 import ./comparison { Both }
 import ./measure { Measure }
+import ./outliers { is_plain_slowdown }
 import ./plan { Plan }
 import ./resample { Change, Difference, Finding, estimate_change, find_differences, is_supported }
 import ./summary { of_action, percentile }
@@ -283,6 +284,17 @@ pub fn judge(plan: Plan, trials: Both<List<Trial>>) -> (List<Row>, Verdict) {
       row.measure is not :unanswered
         and plan.tolerances.allowance(row.action, row.measure) is some(allowance)
         and allowance.covers(row.medians.candidate, row.medians.baseline)
+    }
+  }
+
+  // A fifth of the baseline's trials can't hide a slowdown that's plain in all of the candidate's.
+  claim every row in result.0 {
+    if passes and row.measure.is_time {
+      not is_plain_slowdown(
+        measure_trials(plan, trials.baseline, row.action, row.measure),
+        measure_trials(plan, trials.candidate, row.action, row.measure),
+        plan.tolerances.allowance(row.action, row.measure) else Allowance {},
+      )
     }
   }
 

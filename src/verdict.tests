@@ -226,3 +226,29 @@ test "another row's allowance can't excuse a row whose own is zero" {
 fn slower_by(micros: Int, delays: [Int?]) -> List<Int?> {
   delays.map(delay => delay.map(known => known + micros))
 }
+
+test "no fifth of the baseline's trials hides a slowdown, however slow they are" {
+  set_time_limit(120s)
+  var rng = random.new(31), seen = Set<Verdict>()
+  for _ in 0..40 {
+    (count, allowance) = (7 + rng.below(10), rng.below(2) * 50)
+    usual = List.filled_by(count, _ => some(100 + rng.below(20)))
+    var disturbed = copy usual
+    for edit delay in disturbed[..count / 5] {
+      delay = if rng.below(4) == 0 { none } else { 100 + rng.below(1000) }
+    }
+
+    rng.shuffle(edit disturbed)
+    plan = three_actions(["allow {allowance}us", "", ""])
+    trials = Both {
+      baseline: trials_of([disturbed, usual, usual]),
+      candidate: trials_of([slower_by(20 + allowance, usual), usual, usual]),
+    }
+
+    verdict = judge(plan, trials).1
+    expect verdict.exit_code != 0
+    seen.add(verdict)
+  }
+
+  expect seen.size > 1
+}
