@@ -22,6 +22,8 @@ None.
    too little data.
 10. A run that's stopped early is never a pass, and its report names what was slower or over budget.
 11. Both builds get the same number of whole trials, and every trial that ran is counted.
+12. A fifth of the baseline's trials being disturbed can't hide a slowdown that's plain in every
+    trial of the candidate.
 
 ## Other rules
 - A redraw is all the output that one wake-up finds, up to 64 KB, or one synchronized update. A
@@ -51,7 +53,7 @@ None.
 - The tool can't tell if a build ended before its keys were done, if both builds leave keys of the
   same action unanswered in their median trial, if the baseline's leaves all of an action's keys
   unanswered, or if even a clean split of the trials could be chance. The report gives the first of
-  these that applies, and then any allowance or budget that it can't tell about. A slowdown that
+  these that applies, and then any row or budget that it can't tell about. A slowdown that
   stands, or a budget that's `OVER`, still exits with 1.
 - Of two middle trials, the median is the one with the lower value.
 - A build that never gets ready ends the run with 2, and its screen is shown.

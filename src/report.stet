@@ -142,7 +142,7 @@ fn judgment(row: Row) -> Str {
       some(:unclear) => "can't tell"
     }
     :lower => if row.measure.is_time { "faster" } else { "fewer" }
-    :noise => if row.is_unmeasured() { "can't tell" } else { "noise" }
+    :noise => if row.is_unmeasured() or row.may_hide_slowdown { "can't tell" } else { "noise" }
     :too_few_trials => "can't tell"
   }
 }

@@ -1,7 +1,7 @@
 // Compares the two builds on each measure of each action, and reaches one verdict.
 import ./comparison { Both }
 import ./measure { Measure }
-import ./outliers { is_plain_slowdown }
+import ./outliers { is_above_the_rest, is_plain_slowdown, plain_is_higher }
 import ./plan { Plan }
 import ./resample { Change, Difference, Finding, estimate_change, find_differences, is_supported }
 import ./summary { of_action, percentile }
@@ -18,6 +18,7 @@ pub data Row {
   allowance: Allowance?,
   excuse: Excuse?,  // None unless the allowance changes the verdict.
   budget: BudgetCheck?,
+  may_hide_slowdown: Bool,  // Only the baseline's slowest trials make this delay look like noise.
 }
 
 // Two delays that are both past the timeout may be far apart.
@@ -34,6 +35,15 @@ spec fn Row.is_fairly_excused(self) -> Bool {
   @difference is :higher
     and (allowance.micros > 0 or allowance.percent > 0)
     and (excuse is :allowed) == allowance.covers(@medians.candidate, @medians.baseline)
+}
+
+// Whether the row gives a plain slowdown away, by being neither noise, faster nor allowed.
+spec fn Row.owns_up_to(self, baseline: [Int?], candidate: [Int?]) -> Bool {
+  if @measure.is_time and is_plain_slowdown(baseline, candidate, @allowance else Allowance {}) {
+    @may_hide_slowdown
+      or @difference is :too_few_trials
+      or (@difference is :higher and @excuse != :allowed)
+  }
 }
 
 // What one row is worked out from: its value in each trial of each build, and the plan's lines.
@@ -77,6 +87,7 @@ fn compare(plan: Plan, trials: Both<List<Trial>>) -> List<Row> {
     row.medians.baseline == percentile(baseline, 50)
       and row.medians.candidate == percentile(candidate, 50)
       and is_supported(row.difference, row.p_value, baseline, candidate)
+      and row.owns_up_to(baseline, candidate)
   }
 
   // Each is judged by the plan's lines for its own action and measure.
@@ -121,12 +132,16 @@ fn Series.with_allowance(self) -> Both<List<Int?>> {
 
 // `retest` is what's found once the allowances are added.
 fn Series.row(self, finding: Finding, retest: Finding) -> Row {
+  proved require is_supported(
+    finding.difference, finding.p_value, @values.baseline, @values.candidate,
+  )
   claim result.action == @action and result.measure == @measure
   claim result.medians.baseline == percentile(@values.baseline, 50)
   claim result.medians.candidate == percentile(@values.candidate, 50)
   claim result.difference == finding.difference and identical(result.p_value, finding.p_value)
   claim result.allowance == @allowance and result.budget?.budget == @budget
   claim result.is_fairly_excused()
+  claim result.owns_up_to(@values.baseline, @values.candidate)
   claim if retest.difference is :higher { result.excuse is none }
   claim if result.budget is some(check) { check.is_right_for(@values.candidate) }
 
@@ -134,6 +149,7 @@ fn Series.row(self, finding: Finding, retest: Finding) -> Row {
   has_enough_trials = finding.difference is not :too_few_trials
   known = @values.map(build => build.filter_map(value => value))
   medians = @values.map(build => percentile(build, 50))
+  proof plain_is_higher(@values.baseline, @values.candidate, @allowance else Allowance {})
 
   // An allowance of zero changes nothing, even if those of other rows have moved this row's `p`.
   is_excused = finding.difference is :higher
@@ -149,6 +165,9 @@ fn Series.row(self, finding: Finding, retest: Finding) -> Row {
     allowance: @allowance,
     excuse: if is_excused { @allowance.map(allowance => allowance.excuse(medians)) } else { none },
     budget: @budget.map(budget => check_budget(budget, @values.candidate)),
+    may_hide_slowdown: @measure.is_time
+      and finding.difference is :noise
+      and is_above_the_rest(@values, @allowance else Allowance {}),
   }
 }
 
@@ -160,6 +179,7 @@ pub table Verdict  | exit_code: u8 | text: Str {
   unmeasured       | 3             | "Can't tell: both builds left keys unanswered. Check the plan."
   no_baseline      | 3             | no_baseline_text
   too_few_trials   | 3             | "Can't tell: there were too few trials. Raise --trials."
+  hidden_slowdown  | 3             | "Can't tell whether the baseline's slowest trials hide a slowdown."
   unclear_slowdown | 3             | "Can't tell whether a slowdown is within its allowance."
   unclear_budget   | 3             | "Can't tell whether the candidate is within its budget."
   allowed          | 0             | "The candidate has slowdowns that are allowed by the plan."
@@ -174,6 +194,7 @@ pub fn Verdict.lists(self, row: Row) -> Bool {
   match self {
     :slower => row.is_slowdown()
     :over_budget => row.budget?.verdict == :over
+    :hidden_slowdown => row.may_hide_slowdown
     :unclear_slowdown => row.excuse == :unclear
     :unclear_budget => row.budget?.verdict == :unclear
     :allowed => row.excuse == :allowed
@@ -235,7 +256,7 @@ fn decide(plan: Plan, rows: [Row], trials: Both<List<Trial>>) -> Verdict {
 
   // Missing evidence is never a pass.
   claim if result.exit_code == 0 {
-    rows.all(row => row.difference is not :too_few_trials)
+    rows.all(row => row.difference is not :too_few_trials and not row.may_hide_slowdown)
       and rows.all(row => row.medians.baseline is not none or row.medians.candidate is not none)
       and trials.baseline.all(trial => trial.early_end is none)
       and trials.candidate.all(trial => trial.early_end is none)
@@ -252,6 +273,7 @@ fn decide(plan: Plan, rows: [Row], trials: Both<List<Trial>>) -> Verdict {
   if rows.any(row => row.is_unmeasured()) { return :unmeasured }
   if not unanswered_actions(plan, trials.baseline).is_empty() { return :no_baseline }
   if rows.any(row => row.difference is :too_few_trials) { return :too_few_trials }
+  if rows.any(row => Verdict.hidden_slowdown.lists(row)) { return :hidden_slowdown }
   if rows.any(row => Verdict.unclear_slowdown.lists(row)) { return :unclear_slowdown }
   if rows.any(row => Verdict.unclear_budget.lists(row)) { return :unclear_budget }
   if rows.any(row => Verdict.allowed.lists(row)) { return :allowed }

@@ -252,3 +252,24 @@ test "no fifth of the baseline's trials hides a slowdown, however slow they are"
 
   expect seen.size > 1
 }
+
+test "just a fifth of the baseline's trials is set aside, rounded down" {
+  (count, slow, verdict) = each(
+    (9, 1, Verdict.hidden_slowdown),
+    (9, 2, Verdict.no_slowdown),
+    (10, 2, Verdict.hidden_slowdown),
+    (10, 3, Verdict.no_slowdown),
+  )
+  usual = List.filled_by(count, at => some(100 + at))
+  var disturbed = copy usual
+  for edit delay in disturbed[..slow] { delay = 9000 }
+
+  // The other rows vary, so that there's more for `p` to allow for.
+  (second, third) = (usual.reversed(), usual[3..] + usual[..3])
+  trials = Both {
+    baseline: trials_of([disturbed, second, third]),
+    candidate: trials_of([slower_by(1000, usual), third, second]),
+  }
+
+  expect judge(three_actions(["", "", ""]), trials).1 == verdict
+}
