@@ -416,6 +416,53 @@ test "a key that's dropped in only some trials can pass, and the report shows it
   })
 }
 
+const dropped_keys = "Can't tell: the candidate left a key unanswered in most of its trials.\n"
+
+test "a candidate that's frozen in most of its trials doesn't pass" {
+  (frozen, exit_code) = each((2, 0), (5, 0), (6, 3), (10, 1))
+  with_tool(() => {
+    add_editor("old", [20; 3])
+    result = with_odd_trials(10 - frozen, [5; 3], [], () => run_down(""))
+    expect Int(result.exit_code) == exit_code
+    expect (ending(result) == dropped_keys) == (exit_code == 3)
+    expect report_line(result, "The candidate left")
+      == if frozen > 5 {
+        "The candidate left a key unanswered in {frozen} of 10 trials."
+      } else {
+        "no line"
+      }
+  })
+}
+
+// A build that counts six j keys, and draws for all but this one.
+fn skipping(skipped: Int) -> Script {
+  var steps: List<ScriptStep> = [:stdout("line 1")]
+  for key in 1..=6 {
+    steps.push(:read_until("j"))
+    if key != skipped { steps += [:sleep(5ms), :stdout("\rline {key + 1}")] }
+  }
+
+  Script { steps: steps + [:sleep(1h)] }
+}
+
+test "a candidate that drops a key in every trial doesn't pass, though the action varies" {
+  (trials, options) = each((10, ""), (10, "--csv"), (14, "--fail-fast"))
+  with_tool(() => {
+    add_editor("old", [20; 6])
+    for trial in 1..=trials {
+      Exec.register_once("new", skipping(if trial % 2 == 1 { 3 } else { 6 }))
+    }
+
+    more = "action more\npress j 3 times\nshows 'line \{5,6..}'"
+    result = run_down("budget unanswered keys 0", more, "--trials {trials} {options}")
+    expect result.exit_code == 3 and has_run_rounds(trials)
+    if options != "--csv" {
+      expect ending(result) == dropped_keys
+      expect result.stdout.contains("left a key unanswered in {trials} of {trials} trials.\n")
+    }
+  })
+}
+
 test "the report gives each action's own lines, and its ending keeps the verdicts apart" {
   with_tool(() => {
     add_editor("old", [10; 3], [10; 2])
