@@ -282,6 +282,10 @@ fn decide(plan: Plan, rows: [Row], trials: Both<List<Trial>>) -> Verdict {
 
 fn ended_early(trials: [Trial]) -> Bool { trials.any(trial => trial.early_end is not none) }
 
+spec fn count_flawless(trials: [Trial]) -> Int {
+  trials.count(trial => trial.results.all(key => key.outcome is :answered(_) | :merged(_)))
+}
+
 pub fn judge(plan: Plan, trials: Both<List<Trial>>) -> (List<Row>, Verdict) {
   spec passes = result.1.exit_code == 0
   claim result.0.size == plan.actions.size * Measure.all.size
@@ -307,6 +311,11 @@ pub fn judge(plan: Plan, trials: Both<List<Trial>>) -> (List<Row>, Verdict) {
         and plan.tolerances.allowance(row.action, row.measure) is some(allowance)
         and allowance.covers(row.medians.candidate, row.medians.baseline)
     }
+  }
+
+  // In a pass, at least half of the candidate's trials finished every key of the plan.
+  claim if passes {
+    2 * count_flawless(trials.candidate) >= trials.candidate.size
   }
 
   // A fifth of the baseline's trials can't hide a slowdown that's plain in all of the candidate's.
