@@ -24,6 +24,7 @@ None.
 11. Both builds get the same number of whole trials, and every trial that ran is counted.
 12. A fifth of the baseline's trials being disturbed can't hide a slowdown that's plain in every
     trial of the candidate.
+13. A run never passes if most of the candidate's trials left a key unanswered.
 
 ## Other rules
 - A redraw is all the output that one wake-up finds, up to 64 KB, or one synchronized update. A
@@ -46,15 +47,18 @@ None.
 - The test is run again just once, with every row's allowance added, even where a row wasn't slower.
   A percentage is of each baseline trial's own value. One that rounds down to nothing in every trial
   is an allowance of zero.
-- A key that's unanswered in only some trials doesn't keep a row from being `allowed`. The median
-  trial decides.
+- A key that's unanswered in half of the trials or fewer doesn't keep a row from being `allowed`.
+  The median trial decides.
 - The two amounts around `or` may be of either kind, in either order.
 - A budget that's longer than the timeout is refused even if every action has its own in its place.
 - The tool can't tell if a build ended before its keys were done, if both builds leave keys of the
   same action unanswered in their median trial, if the baseline's leaves all of an action's keys
-  unanswered, or if even a clean split of the trials could be chance. The report gives the first of
-  these that applies, and then any row or budget that it can't tell about. A slowdown that
-  stands, or a budget that's `OVER`, still exits with 1.
+  unanswered, if even a clean split of the trials could be chance, or if most of the candidate's
+  trials left a key unanswered. The report's ending gives the first of these that applies, and then
+  any row or budget that it can't tell about. A slowdown that stands, or a budget that's `OVER`,
+  still exits with 1.
+- If most of the candidate's trials left a key unanswered, the report says how many whatever the
+  exit.
 - Of two middle trials, the median is the one with the lower value.
 - A build that never gets ready ends the run with 2, and its screen is shown.
 - Keys are sent as a plain xterm sends them, so `ctrl+enter` is `enter`, and `alt+X` means `alt+x`.

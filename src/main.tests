@@ -93,6 +93,7 @@ test "the report has each action's counts, percentiles and differences" {
       unanswered keys            0          1        +1              +1 to +1  0.002  MORE
       bytes drawn                2          1        -1              -1 to -1  0.002  fewer
 
+      The candidate left a key unanswered in 6 of 6 trials.
       The delays include the time that keys were typed late: p50 0.00ms, max 0.00ms.
       The candidate is slower.
         type, quickly: completed p95, completed max, unanswered keys
@@ -416,7 +417,7 @@ test "a key that's dropped in only some trials can pass, and the report shows it
   })
 }
 
-const dropped_keys = "Can't tell: the candidate left a key unanswered in most of its trials.\n"
+const dropped_keys = "Can't tell: most of the candidate's trials left a key unanswered.\n"
 
 test "a candidate that's frozen in most of its trials doesn't pass" {
   (frozen, exit_code) = each((2, 0), (5, 0), (6, 3), (10, 1))

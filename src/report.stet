@@ -8,7 +8,7 @@ import ./resample { Change }
 import ./summary { Percent, Quantity, percentile, tally }
 import ./tolerance { Allowance, BudgetVerdict }
 import ./trial { Trial }
-import ./verdict { Row, Verdict, unanswered_actions }
+import ./verdict { Row, Verdict, most_with_unanswered_keys, unanswered_actions }
 
 table Column | percent: Percent {
   p50        | 50
@@ -46,6 +46,11 @@ pub fn text(
 
   for build in Build.all {
     for note in notes(plan, trials.of(build)) { report.add("The {build.name} {note}\n") }
+  }
+
+  if most_with_unanswered_keys(trials.candidate) is some(count) {
+    total = trials.candidate.size
+    report.add("The candidate left a key unanswered in {count} of {total} trials.\n")
   }
 
   report.add(lateness(trials))

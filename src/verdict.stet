@@ -179,7 +179,8 @@ pub table Verdict  | exit_code: u8 | text: Str {
   unmeasured       | 3             | "Can't tell: both builds left keys unanswered. Check the plan."
   no_baseline      | 3             | no_baseline_text
   too_few_trials   | 3             | "Can't tell: there were too few trials. Raise --trials."
-  hidden_slowdown  | 3             | "Can't tell whether the baseline's slowest trials hide a slowdown."
+  dropped_keys     | 3             | dropped_keys_text
+  hidden_slowdown  | 3             | hidden_slowdown_text
   unclear_slowdown | 3             | "Can't tell whether a slowdown is within its allowance."
   unclear_budget   | 3             | "Can't tell whether the candidate is within its budget."
   allowed          | 0             | "The candidate has slowdowns that are allowed by the plan."
@@ -187,6 +188,9 @@ pub table Verdict  | exit_code: u8 | text: Str {
 
 const no_baseline_text =
   "Can't tell: the baseline answered none of an action's keys. Check the plan or raise the timeout."
+
+const dropped_keys_text = "Can't tell: most of the candidate's trials left a key unanswered."
+const hidden_slowdown_text = "Can't tell whether the baseline's slowest trials hide a slowdown."
 
 // Whether the report lists this row under this verdict. It does so even if another verdict decides
 // the run.
@@ -199,6 +203,7 @@ pub fn Verdict.lists(self, row: Row) -> Bool {
     :unclear_budget => row.budget?.verdict == :unclear
     :allowed => row.excuse == :allowed
     :no_slowdown | :ended_early | :unmeasured | :no_baseline | :too_few_trials => false
+    :dropped_keys => false
   }
 }
 
@@ -239,6 +244,15 @@ spec fn count_with_delays(plan: Plan, trials: [Trial], action: Size) -> Int {
   trials.count(trial => of_action(plan, trial, action).any(key => key.outcome is not :unanswered))
 }
 
+// Returns how many of the trials left a key unanswered, in whichever actions, if over half did.
+pub fn most_with_unanswered_keys(trials: [Trial]) -> Size? {
+  claim (result is none) == (2 * count_flawless(trials) >= trials.size)
+  claim if result is some(count) { count == trials.size - count_flawless(trials) }
+
+  count = trials.count(trial => trial.results.any(key => key.outcome is :unanswered))
+  if 2 * count > trials.size { count } else { none }
+}
+
 fn decide(plan: Plan, rows: [Row], trials: Both<List<Trial>>) -> Verdict {
   claim (result is :slower) == rows.any(
     row => row.measure is not :bytes and row.difference is :higher and row.excuse is none
@@ -267,12 +281,17 @@ fn decide(plan: Plan, rows: [Row], trials: Both<List<Trial>>) -> Verdict {
     every action in 0..plan.actions.size { has_delays(plan, trials.baseline, action) }
   }
 
+  claim if result.exit_code == 0 {
+    2 * count_flawless(trials.candidate) >= trials.candidate.size
+  }
+
   if rows.any(row => row.is_slowdown()) { return :slower }
   if rows.any(row => Verdict.over_budget.lists(row)) { return :over_budget }
   if ended_early(trials.baseline) or ended_early(trials.candidate) { return :ended_early }
   if rows.any(row => row.is_unmeasured()) { return :unmeasured }
   if not unanswered_actions(plan, trials.baseline).is_empty() { return :no_baseline }
   if rows.any(row => row.difference is :too_few_trials) { return :too_few_trials }
+  if most_with_unanswered_keys(trials.candidate) is not none { return :dropped_keys }
   if rows.any(row => Verdict.hidden_slowdown.lists(row)) { return :hidden_slowdown }
   if rows.any(row => Verdict.unclear_slowdown.lists(row)) { return :unclear_slowdown }
   if rows.any(row => Verdict.unclear_budget.lists(row)) { return :unclear_budget }
