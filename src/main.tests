@@ -1,7 +1,8 @@
 // These tests run the real main on a simulated machine, where each build plays a script.
-import exec { Script, ScriptStep }
+import exec { FakeChildren, Script, ScriptStep }
 import sim
 import tasks
+import unix { Children, SignalKind }
 import server/scenarios { CommandResult, run_command, write_file }
 
 with scenarios
@@ -546,6 +547,77 @@ test "two slow trials of the candidate aren't a slowdown" {
     add_editor("old", [40; 3])
     add_cold_editor("new")
     expect run_down("").exit_code == 0
+  })
+}
+
+// The simulated machine numbers its processes from here.
+const first_pid = 4_000_000
+
+// Sends a signal to each of these starts of a build, counted from 1, once it has drawn "line 4".
+fn with_deaths(deaths: [(Int, SignalKind)], run: fn() -> CommandResult) -> CommandResult {
+  (result, _) = tasks.race(run, () => {
+    for (start, signal) in deaths {
+      while Exec.calls.size < start and tasks.sleep(1ms) is :woke {}
+      _ = tasks.sleep(280ms)
+      with Children = FakeChildren.new() {
+        newest =
+          List.filled_by(100, at => first_pid + at).last_where(pid => Children.is_running(pid))
+        expect newest is some(pid) and Children.deliver(pid, signal, false)
+      }
+    }
+
+    _ = tasks.sleep(1h)
+  })
+
+  result
+}
+
+test "a run in which either build crashed once doesn't pass" {
+  (start, build) = each((5, "baseline"), (6, "candidate"))
+  (signal, name) = each((SignalKind.segv, "SIGSEGV"), (SignalKind.abrt, "SIGABRT"))
+  with_tool(() => {
+    add_editors(20, 5)
+    result = with_deaths([(start, signal)], () => run_down(""))
+    expect result.exit_code == 3
+    expect report_line(result, "The {build}")
+      == "The {build} crashed with {name} in 1 of 10 trials."
+    expect ending(result) == "Can't tell: a build crashed.\n"
+  })
+}
+
+test "a crash gives the same exit with --csv, and doesn't stop --fail-fast" {
+  with_tool(() => {
+    add_editors(20, 5)
+    result = with_deaths([(6, :segv)], () => run_down("", options: "--csv --fail-fast -n 13"))
+    expect result.exit_code == 3 and has_run_rounds(13)
+    expect result.stdout.count(",answered,") == 6 * 13
+  })
+}
+
+test "a slower candidate's crashes are reported too, with a line for each signal" {
+  with_tool(() => {
+    add_editors(5, 20)
+    result = with_deaths([(2, :segv), (4, :bus), (8, :segv)], () => run_down(""))
+    expect result.exit_code == 1
+    expect result.stdout.contains("""
+      The candidate crashed with SIGSEGV in 2 of 10 trials.
+      The candidate crashed with SIGBUS in 1 of 10 trials.
+      """)
+  })
+}
+
+test "a plan's last key may quit the program" {
+  code = each(0, 1, 139)
+  with_tool(() => {
+    add_editors(20, 5)
+    deaths = List.filled_by(10, round => (2 * round + 2, SignalKind.int))
+    interrupted = with_deaths(deaths, () => run_down(""))
+    expect interrupted.exit_code == 0 and not interrupted.stdout.contains("crash")
+
+    var quitting = Script { ..editor([5; 3]), code }
+    _ = quitting.steps.pop()
+    Exec.register("new", quitting)
+    expect run_down("") == interrupted
   })
 }
 
