@@ -1,4 +1,5 @@
 // Runs a build once, and types a plan's keys at it.
+import unix { SignalKind }
 import ./ledger { KeyResult, Ledger }
 import ./plan { Key, Plan }
 import ./pty { Pty }
@@ -9,6 +10,7 @@ pub data Trial {
   had_echo_on: Bool = false,
   read_lag: Duration = 0s,  // The longest that judging some output kept the tool from reading more.
   early_end: Text? = none,  // How the build ended, if that left keys unanswered.
+  crash: SignalKind? = none,  // What it died of, if it crashed before the tool hung up.
 }
 
 pub data NotReady { why: Text, screen: Text }

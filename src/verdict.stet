@@ -332,6 +332,11 @@ pub fn judge(plan: Plan, trials: Both<List<Trial>>) -> (List<Row>, Verdict) {
     }
   }
 
+  // No trial of a pass had a crash.
+  claim if passes {
+    every trial in trials.baseline + trials.candidate { trial.crash is none }
+  }
+
   // In a pass, at least half of the candidate's trials finished every key of the plan.
   claim if passes {
     2 * count_flawless(trials.candidate) >= trials.candidate.size

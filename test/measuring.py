@@ -4,12 +4,16 @@ import os
 import subprocess
 
 
-def run_once(plan, baseline, candidate):
-    """Runs one trial of each build, and asks for the CSV."""
+def report(plan, baseline, candidate, *options, trials=1):
     with open("plan", "w") as file:
         file.write(plan)
-    command = [os.environ["PROGRAM"], "plan", baseline, candidate, "--trials=1", "--csv"]
+    command = [os.environ["PROGRAM"], "plan", baseline, candidate, f"--trials={trials}", *options]
     return subprocess.run(command, capture_output=True, text=True, timeout=120)
+
+
+def run_once(plan, baseline, candidate):
+    """Runs one trial of each build, and asks for the CSV."""
+    return report(plan, baseline, candidate, "--csv")
 
 
 def rows_by_build(run):
