@@ -24,7 +24,8 @@ None.
 11. Both builds get the same number of whole trials, and every trial that ran is counted.
 12. A fifth of the baseline's trials being disturbed can't hide a slowdown that's plain in every
     trial of the candidate.
-13. A run never passes if most of the candidate's trials left a key unanswered.
+13. A run never passes if a build crashed, or if most of the candidate's trials left a key
+    unanswered.
 
 ## Other rules
 - A redraw is all the output that one wake-up finds, up to 64 KB, or one synchronized update. A
@@ -51,7 +52,7 @@ None.
   The median trial decides.
 - The two amounts around `or` may be of either kind, in either order.
 - A budget that's longer than the timeout is refused even if every action has its own in its place.
-- The tool can't tell if a build ended before its keys were done, if both builds leave keys of the
+- The tool can't tell if a build crashed, if one ended before its keys were done, if both builds leave keys of the
   same action unanswered in their median trial, if the baseline's leaves all of an action's keys
   unanswered, if even a clean split of the trials could be chance, or if most of the candidate's
   trials left a key unanswered. The report's ending gives the first of these that applies, and then
@@ -64,12 +65,15 @@ None.
 - Keys are sent as a plain xterm sends them, so `ctrl+enter` is `enter`, and `alt+X` means `alt+x`.
   A key that would send nothing, such as `f21`, is refused.
 - A build gets `TERM=xterm-256color` and no `COLUMNS` or `LINES`, and its terminal queries are
-  answered. After a trial it gets SIGHUP, and within a second it's killed with all that it started.
+  answered. After a trial it's paused, gets SIGHUP and is resumed, and within a second it's killed
+  with all that it started.
+- A build that's already dying of a crash when its trial ends, as while it dumps core, has crashed.
+  So has one that can't be paused within a second, and then dies of one of those signals.
 - The same measurements always get the same verdict.
 - `--fail-fast` asks for more evidence than the report does, so it can go on past a round whose
   report would have failed. The odds that it needs grow with the round and, for a slowdown, with the
   number of actions, but don't depend on `--trials`.
 - A candidate "plainly fails in every trial" if, in one row, each of its trials is over the budget,
   or is above every one of the baseline's plus the allowance.
-- `--fail-fast` doesn't stop for a build that ended early, unless the keys that it left unanswered
-  make the candidate slower or over budget.
+- `--fail-fast` doesn't stop for a build that crashed or ended early, unless the keys that it left
+  unanswered make the candidate slower or over budget.

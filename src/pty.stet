@@ -3,6 +3,7 @@ import error
 import exec
 import net
 import tasks
+import unix { SignalKind }
 import ./echo { Reading, Watch }
 import ./plan { Settings }
 
@@ -152,11 +153,29 @@ pub fn Pty.receive(self, limit: Duration) -> List<u8>? {
   output
 }
 
+pub const crash_signals: [SignalKind] = [:segv, :bus, :ill, :fpe, :abrt]
+
+// `crash` is the signal that the build died of, if it crashed before it was hung up on.
+pub data Ending { text: Text, crash: SignalKind? = none }
+
 // Hangs up, as closing a terminal's window does, and says how the build ended.
-pub fn Pty.stop(take self) -> Text {
-  match exec.stop(@child, :hup, 1s) {
-    :exited(code) => "exit code {code}"
-    :killed(signal) => "signal {signal}"
+pub fn Pty.stop(take self) -> Ending {
+  // A build that has crashed can take a while to end, as when it dumps core, and a sound one may
+  // die of the hang-up in the same way. Only the sound one can be paused first.
+  _ = Exec.signal(@child, :stop, false)
+  state = tasks.limit_waits(1s, () => Exec.wait(@child))
+  status: exec.StopResult = match state {
+    :exited(code) => :exited(code)
+    :killed(signal) => :killed(signal)
+    else => exec.stop(@child, :hup, 1s)
+  }
+
+  match status {
+    :exited(code) => Ending { text: "exit code {code}" }
+    :killed(signal) => {
+      crash = crash_signals.first_where(kind => kind.number == signal)
+      Ending { text: "signal {signal}", crash: if state is :stopped(_) { none } else { crash } }
+    }
     :gone => panic("nothing else waits for the build")
     :timed_out => fail error.other("it can't be stopped")
   }

@@ -4,6 +4,7 @@ import unicode
 import ./comparison { Both, Build }
 import ./ledger { KeyResult }
 import ./plan { Plan }
+import ./pty { crash_signals }
 import ./resample { Change }
 import ./summary { Percent, Quantity, percentile, tally }
 import ./tolerance { Allowance, BudgetVerdict }
@@ -216,6 +217,14 @@ const notable_read_lag = 10ms
 // Returns what a reader should know before trusting one build's numbers.
 fn notes(plan: Plan, trials: [Trial]) -> List<Text> {
   var found = List<Text>()
+  for signal in crash_signals {
+    count = trials.count(trial => trial.crash == signal)
+    name = "SIG{signal.name.upper_ascii()}"
+    if count > 0 {
+      found.push("crashed with {name} in {count} of {trials.size} trials.")
+    }
+  }
+
   for index, trial in trials {
     if trial.early_end is some(ending) {
       found.push("ended early in trial {index + 1}, with {ending}.")

@@ -27,6 +27,9 @@ type Session {
 
 pub fn run(command: [Text], plan: Plan) -> Trial {
   claim if succeeds { result.results.size == plan.keys.size }
+  claim if succeeds {
+    last Pty.stop returned ending and result.crash == ending.crash
+  }
 
   emulator = Emulator.new(plan.settings.columns, plan.settings.rows)
   var session = Session {
@@ -43,7 +46,7 @@ pub fn run(command: [Text], plan: Plan) -> Trial {
     }
     :closed => fail NotReady {
       screen: session.screen.text(),
-      why: "it ended with {(take session.pty).stop()} before it was ready",
+      why: "it ended with {(take session.pty).stop().text} before it was ready",
     }
   }
 
@@ -55,7 +58,8 @@ pub fn run(command: [Text], plan: Plan) -> Trial {
     results: ledger.results,
     had_echo_on,
     read_lag: session.read_lag,
-    early_end: if is_complete { none } else { ending },
+    early_end: if is_complete { none } else { ending.text },
+    crash: ending.crash,
   }
 }
 

@@ -21,6 +21,7 @@ const typing = """
 fn try_build(steps: List<ScriptStep>, plan: Str = typing) -> Trial {
   sim.set_max_delay(0ms)  // These tests are about exact times.
   Exec.register("editor", Script { steps: [:sleep(3s), :stdout(">")] + steps })
+  Exec.wait.answer_next(:stopped(SignalKind.stop.number))  // A simulated build can't be paused.
   run(["editor"], parse(plan))
 }
 

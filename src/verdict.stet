@@ -175,6 +175,7 @@ pub table Verdict  | exit_code: u8 | text: Str {
   no_slowdown      | 0             | "No slowdown stands out from the noise."
   slower           | 1             | "The candidate is slower."
   over_budget      | 1             | "The candidate is over budget."
+  crashed          | 3             | "Can't tell: a build crashed."
   ended_early      | 3             | "Can't tell: a build ended before its keys were done."
   unmeasured       | 3             | "Can't tell: both builds left keys unanswered. Check the plan."
   no_baseline      | 3             | no_baseline_text
@@ -202,8 +203,8 @@ pub fn Verdict.lists(self, row: Row) -> Bool {
     :unclear_slowdown => row.excuse == :unclear
     :unclear_budget => row.budget?.verdict == :unclear
     :allowed => row.excuse == :allowed
-    :no_slowdown | :ended_early | :unmeasured | :no_baseline | :too_few_trials => false
-    :dropped_keys => false
+    :no_slowdown | :crashed | :ended_early | :unmeasured => false
+    :no_baseline | :too_few_trials | :dropped_keys => false
   }
 }
 
@@ -272,8 +273,8 @@ fn decide(plan: Plan, rows: [Row], trials: Both<List<Trial>>) -> Verdict {
   claim if result.exit_code == 0 {
     rows.all(row => row.difference is not :too_few_trials and not row.may_hide_slowdown)
       and rows.all(row => row.medians.baseline is not none or row.medians.candidate is not none)
-      and trials.baseline.all(trial => trial.early_end is none)
-      and trials.candidate.all(trial => trial.early_end is none)
+      and trials.baseline.all(trial => trial.early_end is none and trial.crash is none)
+      and trials.candidate.all(trial => trial.early_end is none and trial.crash is none)
   }
 
   // A pass had something of the baseline's to compare with, for every action.
@@ -287,6 +288,7 @@ fn decide(plan: Plan, rows: [Row], trials: Both<List<Trial>>) -> Verdict {
 
   if rows.any(row => row.is_slowdown()) { return :slower }
   if rows.any(row => Verdict.over_budget.lists(row)) { return :over_budget }
+  if crashed(trials.baseline) or crashed(trials.candidate) { return :crashed }
   if ended_early(trials.baseline) or ended_early(trials.candidate) { return :ended_early }
   if rows.any(row => row.is_unmeasured()) { return :unmeasured }
   if not unanswered_actions(plan, trials.baseline).is_empty() { return :no_baseline }
@@ -298,6 +300,8 @@ fn decide(plan: Plan, rows: [Row], trials: Both<List<Trial>>) -> Verdict {
   if rows.any(row => Verdict.allowed.lists(row)) { return :allowed }
   :no_slowdown
 }
+
+fn crashed(trials: [Trial]) -> Bool { trials.any(trial => trial.crash is not none) }
 
 fn ended_early(trials: [Trial]) -> Bool { trials.any(trial => trial.early_end is not none) }
 

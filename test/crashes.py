@@ -32,6 +32,7 @@ action last
   pause {pause}
   shows done
 """
+BUILDS = ["baseline", "candidate"]
 CRASHES = ["SIGSEGV", "SIGBUS", "SIGILL", "SIGFPE", "SIGABRT"]
 
 
@@ -43,13 +44,13 @@ def expect_crash(name, build, pause="20s", plan=PLAN):
     """A build that ends by itself ends its trial, so a long pause only gives it time to."""
     lines = report(plan.format(pause=pause), build, build).stdout.splitlines()
     found = [line for line in lines if "crashed" in line]
-    notes = [f"The {who} crashed with {name} in 1 of 1 trials." for who in ("baseline", "candidate")]
+    notes = [f"The {who} crashed with {name} in 1 of 1 trials." for who in BUILDS]
     assert found == (notes + ["Can't tell: a build crashed."] if name else []), (build, lines)
-    assert lines[2].split()[:2] == ["baseline", "1"], lines
+    assert lines[2].split()[:2] == ["baseline", "1"], lines  # There is a report.
 
 
 def test_just_five_signals_are_a_crash():
-    harmless = ["SIGCHLD", "SIGCONT", "SIGURG", "SIGWINCH", "SIGSTOP", "SIGTSTP", "SIGTTIN", "SIGTTOU"]
+    harmless = "SIGCHLD SIGCONT SIGURG SIGWINCH SIGSTOP SIGTSTP SIGTTIN SIGTTOU".split()
     for each in signal.Signals:
         if each.name not in harmless:
             name = each.name if each.name in CRASHES else None
@@ -89,7 +90,7 @@ def test_a_vim_that_clears_its_screen_as_it_dies_has_crashed():
     if not shutil.which("vim"):
         return print("skipped: there's no Vim")
     plan = PLAN.replace('">"', "~").replace("shows done", "hides ~")
-    mapping = "nnoremap j :call system('kill -SEGV ' . getpid())<CR>"
+    mapping = "nnoremap j :call job_start(['sh', '-c', 'kill -SEGV ' . getpid()])<CR>"
     vim = shlex.join(["vim", "-u", "NONE", "-N", "-n", "-i", "NONE", "-c", mapping])
     expect_crash("SIGSEGV", shlex.join(["sh", "-c", f"ulimit -c 0; exec {vim}"]), plan=plan)
 
