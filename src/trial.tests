@@ -363,3 +363,19 @@ test "keys are typed on time, and each byte is charged, whatever the build does"
   expect Exec.stdin_of(0).bytes.filter(byte => byte is 'a'..='z') == "abc".bytes
   expect trial.results.sum(result => result.bytes) == bytes
 }
+
+// Linux may end a wait late by a thousandth of its length, or a two-hundredth under `nice`. The
+// simulated clock counts whole milliseconds.
+data NiceTimer {}
+
+NiceTimer is Timer {
+  fn sleep(self, time: Duration) -> Timer.sleep { Timer.sleep(time + (time / 200).ms() * 1ms) }
+  fn block_core(self, time: Duration) { Timer.block_core(time) }
+}
+
+test "a key is on time after a long pause, though long waits end late" {
+  with Timer = NiceTimer {} {
+    trial = try_build(answer("a", 1ms), typing.replace("pause 100ms", "pause 5s"))
+    expect trial.results[0].lateness == 0s and trial.results[0].outcome == :answered(after(1))
+  }
+}

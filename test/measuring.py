@@ -1,7 +1,15 @@
 """Runs the built program, for the scripts here."""
 import csv
 import os
+import shlex
 import subprocess
+import sys
+
+FOLDER = os.path.dirname(os.path.abspath(__file__))
+
+
+def line_editor(delay_ms, *options):
+    return shlex.join([sys.executable, f"{FOLDER}/line_editor.py", str(delay_ms), *options])
 
 
 def report(plan, baseline, candidate, *options, trials=1):

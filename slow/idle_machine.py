@@ -1,0 +1,46 @@
+#!/usr/bin/env python3
+"""Checks differences of a millisecond or less, which only an idle machine shows.
+
+It takes a few minutes. Run it by itself, as `stet build && PROGRAM=tmp/main slow/idle_machine.py`.
+"""
+import os
+import statistics
+import sys
+import tempfile
+
+sys.path.insert(0, os.path.join(os.path.dirname(__file__), "..", "test"))
+from measuring import line_editor, report, rows_by_build
+
+LONG_PAUSE = """
+every 100ms
+pause 5s
+timeout 500ms
+ready
+  shows "line 1"
+action down
+  pause 50ms
+  press j {times} times
+  shows "line {{2,3..}}"
+"""
+
+
+def test_a_slower_candidate_that_draws_a_clock_fails_after_a_long_pause():
+    run = report(LONG_PAUSE.format(times=1), line_editor(0), line_editor(1, "--clock"), trials=7)
+    assert run.returncode == 1, run.stdout
+
+
+def test_a_key_is_on_time_after_a_long_pause():
+    for niceness in [0, 10]:
+        os.nice(niceness)  # This lasts, so the test comes last.
+        run = report(LONG_PAUSE.format(times=3), line_editor(0), line_editor(0), "--csv", trials=2)
+        firsts = [row for rows in rows_by_build(run) for row in rows if row["key"] == "1"]
+        late = [int(row["typed_late_us"]) for row in firsts]
+        assert len(late) == 4 and statistics.median(late) < 1000, (niceness, late)
+
+
+os.environ["PROGRAM"] = os.path.abspath(os.environ["PROGRAM"])
+with tempfile.TemporaryDirectory() as folder:
+    os.chdir(folder)
+    for name, test in list(globals().items()):
+        if name.startswith("test_"):
+            test()
