@@ -134,6 +134,9 @@ fn read_modes(master: net.ConnId) -> exec.TerminalModes {
 pub fn Pty.receive(self, limit: Duration) -> List<u8>? {
   claim before Timer.sleep(time) { time <= limit }
 
+  // Linux may add a two-hundredth to a wait, and even that mustn't go noticeably past the limit.
+  claim before Timer.sleep(time) { time / 200 <= (limit - time) + 10us }
+
   is_idle = @unsent.is_empty() and not @watch.has_risk()
   wait = if is_idle { limit } else { min(limit, retry_interval) }
   var output = List<u8>()

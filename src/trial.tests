@@ -379,3 +379,17 @@ test "a key is on time after a long pause, though long waits end late" {
     expect trial.results[0].lateness == 0s and trial.results[0].outcome == :answered(after(1))
   }
 }
+
+test "keys are on time however far apart they are, whether or not the build is drawing" (
+  pause_ms: u16,
+  every_ms: u16,
+  ticks_ms: List<u16>,
+) {
+  plan = typing.replace("100ms", "{Int(pause_ms) + 1}ms").replace("50ms", "{Int(every_ms) + 1}ms")
+  var steps = List<ScriptStep>()
+  for tick in ticks_ms { steps += [:sleep(Int(tick) * 1ms), :stdout(".")] }
+
+  with Timer = NiceTimer {} {
+    expect try_build(steps + [:sleep(1000h)], plan).results.all(result => result.lateness == 0s)
+  }
+}
