@@ -69,6 +69,8 @@ None.
   with all that it started.
 - A build that's already dying of a crash when its trial ends, as while it dumps core, has crashed.
   So has one that can't be paused within a second, and then dies of one of those signals.
+- A key is as punctual after a long pause as after a short one, whether or not the build is drawing,
+  and under `nice` too.
 - The same measurements always get the same verdict.
 - `--fail-fast` asks for more evidence than the report does, so it can go on past a round whose
   report would have failed. The odds that it needs grow with the round and, for a slowdown, with the

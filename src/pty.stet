@@ -14,6 +14,8 @@ const max_read_bytes = 65_536
 // The echo is looked at as often while there's a risk of it.
 const retry_interval = 1ms
 
+const last_wait = 1ms
+
 const echo_flags: [exec.TerminalFlag] = [:echo, :echonl]
 
 pub type Pty {
@@ -129,8 +131,14 @@ fn read_modes(master: net.ConnId) -> exec.TerminalModes {
   }
 }
 
-// Waits up to `limit` for output, and returns what there is, which may be nothing. Returns none
-// once the build has closed its terminal.
+// A long wait ends late, so it stops short of the limit, and leaves the rest to a brief one. Every
+// key then follows the same kind of wait, however long the pause, and whatever the build drew.
+fn next_wait(limit: Duration) -> Duration {
+  if limit <= last_wait { limit } else { limit - max(limit / 100, last_wait) }
+}
+
+// Waits up to `limit` for output, and returns what there is. That may be nothing, even before the
+// time is up. Returns none once the build has closed its terminal.
 pub fn Pty.receive(self, limit: Duration) -> List<u8>? {
   claim before Timer.sleep(time) { time <= limit }
 
@@ -138,7 +146,7 @@ pub fn Pty.receive(self, limit: Duration) -> List<u8>? {
   claim before Timer.sleep(time) { time / 200 <= (limit - time) + 10us }
 
   is_idle = @unsent.is_empty() and not @watch.has_risk()
-  wait = if is_idle { limit } else { min(limit, retry_interval) }
+  wait = if is_idle { next_wait(limit) } else { min(limit, retry_interval) }
   var output = List<u8>()
 
   // Unlike a task's sleep, a Timer's isn't rounded up to a millisecond.
