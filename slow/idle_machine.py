@@ -9,7 +9,7 @@ import sys
 import tempfile
 
 sys.path.insert(0, os.path.join(os.path.dirname(__file__), "..", "test"))
-from measuring import line_editor, report, rows_by_build
+from measuring import DOWN, HIDE_CURSOR, line_editor, report, rows_by_build
 
 LONG_PAUSE = """
 every 100ms
@@ -22,6 +22,13 @@ action down
   press j {times} times
   shows "line {{2,3..}}"
 """
+
+
+def test_on_a_large_screen_only_a_slower_candidate_fails():
+    for delay_ms, codes in [(0.15, [0, 3]), (5, [1])]:
+        candidate = line_editor(delay_ms, "--first", HIDE_CURSOR)
+        run = report("size 320 90" + DOWN, line_editor(0.3), candidate, trials=10)
+        assert run.returncode in codes, run.stdout
 
 
 def test_a_slower_candidate_that_draws_a_clock_fails_after_a_long_pause():

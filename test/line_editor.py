@@ -8,6 +8,7 @@ import tty
 parser = argparse.ArgumentParser()
 parser.add_argument("delay", type=float, help="milliseconds of work for each key")
 parser.add_argument("--clock", action="store_true", help="draw a clock while there's no key")
+parser.add_argument("--first", default="", help="write this by itself as the work begins")
 options = parser.parse_args()
 
 tty.setraw(0)
@@ -17,6 +18,8 @@ for line in range(2, 99):
         os.write(1, time.strftime("\r\t\t%X").encode())
     os.read(0, 1)
     end = time.perf_counter() + options.delay / 1000
+    if options.first:
+        os.write(1, options.first.encode())
     while time.perf_counter() < end:
         pass
-    os.write(1, b"\rline %d" % line)
+    os.write(1, b"\rline %d\x1b[?25h" % line)

@@ -6,6 +6,18 @@ import subprocess
 import sys
 
 FOLDER = os.path.dirname(os.path.abspath(__file__))
+HIDE_CURSOR = "\x1b[?25l"
+DOWN = """
+every 100ms
+pause 50ms
+timeout 20s
+startup 60s
+ready
+  shows "line 1"
+action down
+  press j 3 times
+  shows "line {2,3..}"
+"""
 
 
 def line_editor(delay_ms, *options):
