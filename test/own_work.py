@@ -1,0 +1,50 @@
+#!/usr/bin/env python3
+"""Checks that the tool's own work, which a simulated clock can't show, never fails a candidate.
+
+On these screens it takes longer to judge one redraw than the quick builds take over a key.
+"""
+import os
+import random
+import shlex
+
+from measuring import DOWN, HIDE_CURSOR, line_editor, report
+
+SIZES = ["size 1000 1000", "size 1000 700", "size 700 1000"]
+QUERY = "\x1b[6n"
+# Ways to draw before the change is done.
+HABITS = [
+    ["--first", HIDE_CURSOR],
+    ["--first", "\r"],
+    ["--first", ".", "--writes", "20"],
+    ["--first", "\x1b[0m" * 10_000],
+    ["--first", QUERY, "--writes", "3"],
+]
+draw = random.Random(31)
+
+
+def compare(settings, baseline_ms, candidate_ms, habit):
+    plan = f"{draw.choice(SIZES)}\n{settings}" + DOWN.replace("3 times", "1 times")
+    return report(plan, line_editor(baseline_ms), line_editor(candidate_ms, *habit), trials=7)
+
+
+def test_a_faster_candidate_never_fails_however_it_draws():
+    for habit in HABITS:
+        run = compare(draw.choice(["", "allow 1ms", "budget completed p50 8ms"]), 5, 1, habit)
+        assert run.returncode in (0, 3), (shlex.join(habit)[:40], run.stdout)
+
+
+def test_a_much_slower_candidate_still_fails_however_it_draws():
+    for habit in HABITS + [["--first", ".", "--writes", "300"]]:
+        run = compare("", 5, 300, habit)
+        assert run.returncode == 1, (shlex.join(habit)[:40], run.stdout)
+
+
+def test_a_faster_candidate_never_fails_for_sharing_a_core_with_the_tool():
+    os.sched_setaffinity(0, [min(os.sched_getaffinity(0))])  # This lasts, so the test comes last.
+    run = compare("", 5, 1, HABITS[2])
+    assert run.returncode in (0, 3), run.stdout
+
+
+for name, test in list(globals().items()):
+    if name.startswith("test_"):
+        test()
