@@ -22,6 +22,8 @@ pub data KeyResult {
   bytes: Int = 0,
   lateness: Duration? = none,   // How long after it was due it was typed, if it ever was.
   was_on_screen: Bool = false,  // Whether its change was on the screen before it was typed.
+  // The most that the tool's own work can have added to each delay.
+  own_work: Delays = Delays { first_response: 0s, completed: 0s },
 }
 
 // A key that has been typed, and may still finish in time.

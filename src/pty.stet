@@ -137,23 +137,30 @@ fn next_wait(limit: Duration) -> Duration {
   if limit <= last_wait { limit } else { limit - max(limit / 100, last_wait) }
 }
 
+// `was_waiting` says that some of the output was there before it was asked for.
+pub data Received { output: List<u8>, was_waiting: Bool }
+
 // Waits up to `limit` for output, and returns what there is. That may be nothing, even before the
 // time is up. Returns none once the build has closed its terminal.
-pub fn Pty.receive(self, limit: Duration) -> List<u8>? {
+pub fn Pty.receive(self, limit: Duration) -> Received? {
   claim before Timer.sleep(time) { time <= limit }
 
   // Linux may add a two-hundredth to a wait, and even that mustn't go noticeably past the limit.
   claim before Timer.sleep(time) { time / 200 <= (limit - time) + 10us }
 
-  is_idle = @unsent.is_empty() and not @watch.has_risk()
-  wait = if is_idle { next_wait(limit) } else { min(limit, retry_interval) }
   var output = List<u8>()
+  _ = Net.read_some(@master, edit output, max_read_bytes)
+  was_waiting = not output.is_empty()
+  if not was_waiting {
+    is_idle = @unsent.is_empty() and not @watch.has_risk()
+    wait = if is_idle { next_wait(limit) } else { min(limit, retry_interval) }
 
-  // Unlike a task's sleep, a Timer's isn't rounded up to a millisecond.
-  (read, _) =
-    tasks.race(() => Net.read(@master, edit output, max_read_bytes), () => Timer.sleep(wait))
-  if read is :closed { return none }
-  if read is :malformed { fail error.other("its terminal can't be read") }
+    // Unlike a task's sleep, a Timer's isn't rounded up to a millisecond.
+    (read, _) =
+      tasks.race(() => Net.read(@master, edit output, max_read_bytes), () => Timer.sleep(wait))
+    if read is :closed { return none }
+    if read is :malformed { fail error.other("its terminal can't be read") }
+  }
 
   // The kernel hands over 4 KB at a time, and a larger redraw should be judged as one.
   while output.size < max_read_bytes {
@@ -161,7 +168,7 @@ pub fn Pty.receive(self, limit: Duration) -> List<u8>? {
     if got is :ok(0) | :closed | :broken { break }
   }
 
-  output
+  Received { output, was_waiting }
 }
 
 pub const crash_signals: [SignalKind] = [:segv, :bus, :ill, :fpe, :abrt]

@@ -1,9 +1,10 @@
 // Runs a build once, and types a plan's keys at it.
 import unix { SignalKind }
-import ./ledger { KeyResult, Ledger }
+import ./ledger { Delays, KeyResult, Ledger }
 import ./plan { Key, Plan }
-import ./pty { Pty }
+import ./pty { Pty, Received }
 import ./screen { Emulator, Screen, redraws }
+import ./workload { Spell, Workload }
 
 pub data Trial {
   results: List<KeyResult>,  // One for each of the plan's keys.
@@ -21,6 +22,7 @@ type Session {
   emulator: Emulator,
   screen: Screen,
   read_lag: Duration = 0s,
+  workload: Workload = Workload.new(),
   // How much input there was with no key typed, with one, and so on.
   input_sizes: List<Size> = [0],
 }
@@ -55,12 +57,29 @@ pub fn run(command: [Text], plan: Plan) -> Trial {
   had_echo_on = session.pty.had_echo_on
   ending = (take session.pty).stop()
   Trial {
-    results: ledger.results,
+    results: with_own_work(ledger.results, plan.keys, session.workload),
     had_echo_on,
     read_lag: session.read_lag,
     early_end: if is_complete { none } else { ending.text },
     crash: ending.crash,
   }
+}
+
+fn with_own_work(
+  take results: List<KeyResult>,
+  keys: [Key],
+  workload: Workload,
+) -> List<KeyResult> {
+  for index, edit each in results {
+    delays = each.outcome.delays() else continue
+    due = keys[index].due
+    each.own_work = Delays {
+      first_response: workload.share_of(due, due + delays.first_response),
+      completed: workload.share_of(due, due + delays.completed),
+    }
+  }
+
+  results
 }
 
 type Startup = done | timed_out | closed
@@ -71,7 +90,7 @@ fn Session.wait_until_ready(edit self, plan: Plan) -> Startup {
     left = deadline - Clock.monotonic()
     if left <= 0s { return :timed_out }
 
-    output = @pty.receive(left) else return :closed
+    output = @pty.receive(left)?.output else return :closed
     for piece in redraws(output) { @screen = @emulator.draw(piece) else continue }
     @pty.send(@emulator.take_replies())
     if not output.is_empty() and plan.ready.is_on(@screen) { return :done }
@@ -114,7 +133,7 @@ fn Session.type_keys(edit self, edit ledger: Ledger, plan: Plan) -> Bool {
 
   // No output is judged until it has been checked for the echo.
   claim before Ledger.note_output(_, _, _, _) {
-    after Pty.receive(_, _) returned some(output) { Pty.rule_out_echo(_, output, _) returned _ }
+    after Pty.receive(_, _) returned some(got) { Pty.rule_out_echo(_, got.output, _) returned _ }
   }
 
   claim if succeeds and result { Session.press.calls.size == plan.keys.size }
@@ -148,7 +167,8 @@ fn Session.type_keys(edit self, edit ledger: Ledger, plan: Plan) -> Bool {
 
     received = @pty.receive(max(left, 0s))
     now = time_since(start)
-    output = received else return next is none and (ledger.deadline() else now) <= now
+    Received { output, was_waiting } =
+      received else return next is none and (ledger.deadline() else now) <= now
     @pty.rule_out_echo(output, @input_sizes[ledger.progress])
     for index, piece in redraws(output) {
       invariant typed_at.size == Session.press.calls.size and typed_at.size <= plan.keys.size
@@ -158,8 +178,14 @@ fn Session.type_keys(edit self, edit ledger: Ledger, plan: Plan) -> Bool {
       ledger.note_output(now, piece.size, @emulator.draw(piece))
     }
 
-    @pty.send(@emulator.take_replies())
-    @read_lag = max(@read_lag, time_since(start) - now)
+    replies = @emulator.take_replies()
+    @pty.send(replies)
+    end = time_since(start)
+    @read_lag = max(@read_lag, end - now)
+    if not output.is_empty() {
+      had_query = not replies.is_empty()
+      @workload.add(Spell { start: now, end, output_size: output.size, was_waiting, had_query })
+    }
   }
 }
 
