@@ -71,11 +71,13 @@ None.
   So has one that can't be paused within a second, and then dies of one of those signals.
 - A key is as punctual after a long pause as after a short one, whether or not the build is drawing,
   and under `nice` too.
+- Where the tool's own work could account for a slowdown, it can't tell. That covers
+  the part of a slowdown that's beyond its allowance, and a budget that would be `OVER`, too.
 - The same measurements always get the same verdict.
 - `--fail-fast` asks for more evidence than the report does, so it can go on past a round whose
   report would have failed. The odds that it needs grow with the round and, for a slowdown, with the
   number of actions, but don't depend on `--trials`.
 - A candidate "plainly fails in every trial" if, in one row, each of its trials is over the budget,
-  or is above every one of the baseline's plus the allowance.
+  or is above every one of the baseline's plus the allowance, without the tool's own work.
 - `--fail-fast` doesn't stop for a build that crashed or ended early, unless the keys that it left
   unanswered make the candidate slower or over budget.

@@ -26,6 +26,23 @@ pub data KeyResult {
   own_work: Delays = Delays { first_response: 0s, completed: 0s },
 }
 
+pub fn KeyResult.without_own_work(self) -> KeyResult {
+  outcome: Outcome = match @outcome {
+    :answered(delays) => :answered(delays.minus(@own_work))
+    :merged(delays) => :merged(delays.minus(@own_work))
+    :unanswered => :unanswered
+  }
+
+  KeyResult { ..self, outcome }
+}
+
+fn Delays.minus(self, part: Delays) -> Delays {
+  Delays {
+    first_response: @first_response - part.first_response,
+    completed: @completed - part.completed,
+  }
+}
+
 // A key that has been typed, and may still finish in time.
 data Waiting { index: Size, is_on_screen: Bool, first_output: Duration? = none }
 

@@ -145,7 +145,7 @@ fn judgment(row: Row) -> Str {
     :higher => match row.excuse {
       none => if row.measure.is_time { "SLOWER" } else { "MORE" }
       some(:allowed) => "allowed"
-      some(:unclear) => "can't tell"
+      some(:unclear | :own_work) => "can't tell"
     }
     :lower => if row.measure.is_time { "faster" } else { "fewer" }
     :noise => if row.is_unmeasured() or row.may_hide_slowdown { "can't tell" } else { "noise" }
@@ -189,9 +189,9 @@ fn budgets(rows: [Row], trial_count: Size, timeout: Duration) -> Text {
 }
 
 table budget_judgment(verdict: BudgetVerdict) -> Str {
-  :met     => "met"
-  :over    => "OVER"
-  :unclear => "can't tell"
+  :met                  => "met"
+  :over                 => "OVER"
+  :unclear or :own_work => "can't tell"
 }
 
 fn interval(change: Change, is_time: Bool) -> Text {

@@ -110,7 +110,7 @@ fn is_less(value: Int?, other: Int?) -> Bool {
   number < (other else return true)
 }
 
-fn candidate_lead(values: Both<List<Int?>>) -> Int {
+pub fn candidate_lead(values: Both<List<Int?>>) -> Int {
   claim result == margin(values.candidate, values.baseline)
 
   all = values.candidate + values.baseline

@@ -59,44 +59,50 @@ pub fn Allowance.added_to(self, baseline: Int?) -> Int? {
   Int(min(longest, i128(Int.max_value())))
 }
 
-// What an allowance makes of a slowdown that no longer stands out once it's added.
-pub type Excuse = allowed | unclear
+// What becomes of a slowdown that no longer stands out once its allowance is added, or else once
+// the tool's own work is taken off too.
+pub type Excuse = allowed | unclear | own_work
 
 pub fn Allowance.excuse(self, medians: Both<Int?>) -> Excuse {
-  claim (result is :allowed) == @covers(medians.candidate, medians.baseline)
+  claim result == if @covers(medians.candidate, medians.baseline) { :allowed } else { :unclear }
 
   // If the baseline's delay is past the timeout, any that's known is shorter.
   longest = @added_to(medians.baseline) else Int.max_value()
   if is_within(medians.candidate, longest) { :allowed } else { :unclear }
 }
 
-pub type BudgetVerdict = met | over | unclear
+pub type BudgetVerdict = met | over | unclear | own_work
 
 pub data BudgetCheck { budget: Amount, trials_over: Size, verdict: BudgetVerdict }
 
-// `values` has the candidate's value in each trial.
-pub spec fn BudgetCheck.is_right_for(self, values: [Int?]) -> Bool {
+// `values` has the candidate's value in each trial, and `least` has it without the tool's own work.
+pub spec fn BudgetCheck.is_right_for(self, values: [Int?], least: [Int?]) -> Bool {
   over = values.count(value => is_above(value, @budget))
+  is_plain = 2 * over > values.size and coin.is_one_in(100, over, values.size)
+  is_its_own = coin.is_one_in(100, least.count(value => is_above(value, @budget)), least.size)
   @trials_over == over and match @verdict {
     :met => 2 * values.count(value => value is some(n) and n <= @budget) >= values.size
-    :over => 2 * over > values.size and coin.is_one_in(100, over, values.size)
+    :over => is_plain and is_its_own
+    :own_work => is_plain and not is_its_own
     :unclear => 2 * over > values.size and not coin.is_one_in(100, over, values.size)
   }
 }
 
-pub fn check_budget(budget: Amount, values: [Int?]) -> BudgetCheck {
+pub fn check_budget(budget: Amount, values: [Int?], least: [Int?]) -> BudgetCheck {
   require not values.is_empty()
-  claim result.budget == budget and result.is_right_for(values)
+  claim result.budget == budget and result.is_right_for(values, least)
   claim (result.verdict is :met) == not is_above(percentile(values, 50), budget)
 
   trials_over = values.count(value => not is_within(value, budget))
   proof median_is_over(values, budget)
   verdict: BudgetVerdict = if is_within(percentile(values, 50), budget) {
     :met
-  } else if coin.is_rare(trials_over, values.size) {
+  } else if not coin.is_rare(trials_over, values.size) {
+    :unclear
+  } else if coin.is_rare(least.count(value => not is_within(value, budget)), least.size) {
     :over
   } else {
-    :unclear
+    :own_work
   }
 
   BudgetCheck { budget, trials_over, verdict }

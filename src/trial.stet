@@ -14,6 +14,11 @@ pub data Trial {
   crash: SignalKind? = none,  // What it died of, if it crashed before the tool hung up.
 }
 
+// Returns the trial with each delay as short as it may really have been.
+pub fn Trial.without_own_work(self) -> Trial {
+  Trial { ..self, results: @results.map(key => key.without_own_work()) }
+}
+
 pub data NotReady { why: Text, screen: Text }
 
 // `screen` is only kept until the build is ready, when the ledger takes it over.

@@ -3,7 +3,10 @@ import ./comparison { Both }
 import ./measure { Measure }
 import ./outliers { is_above_the_rest, is_plain_slowdown, plain_is_higher }
 import ./plan { Plan }
-import ./resample { Change, Difference, Finding, estimate_change, find_differences, is_supported }
+import ./resample {
+  Change, Difference, Finding, candidate_lead, estimate_change, find_differences, is_supported,
+  margin,
+}
 import ./summary { of_action, percentile }
 import ./tolerance { Allowance, Amount, BudgetCheck, Excuse, check_budget }
 import ./trial { Trial }
@@ -16,7 +19,7 @@ pub data Row {
   difference: Difference,
   p_value: F64,
   allowance: Allowance?,
-  excuse: Excuse?,  // None unless the allowance changes the verdict.
+  excuse: Excuse?,  // None unless the allowance or the tool's own work changes the verdict.
   budget: BudgetCheck?,
   may_hide_slowdown: Bool,  // Only the baseline's slowest trials make this delay look like noise.
 }
@@ -28,9 +31,12 @@ pub fn Row.is_slowdown(self) -> Bool {
   @measure.is_slowdown and @difference is :higher and @excuse is none
 }
 
-// Only a real slowdown with an allowance above zero is excused, and the median trials say how.
+// Only a real slowdown is excused. An allowance has to be above zero, and the median trials say
+// how.
 spec fn Row.is_fairly_excused(self) -> Bool {
   excuse = @excuse else return true
+  if excuse is :own_work { return @difference is :higher }
+
   allowance = @allowance else return false
   @difference is :higher
     and (allowance.micros > 0 or allowance.percent > 0)
@@ -46,11 +52,22 @@ spec fn Row.owns_up_to(self, baseline: [Int?], candidate: [Int?]) -> Bool {
   }
 }
 
+spec fn Row.is_candidates_doing(self, plan: Plan, trials: Both<List<Trial>>) -> Bool {
+  baseline = measure_trials(plan, trials.baseline, @action, @measure)
+  least = measure_trials(plan, without_own_work(trials.candidate), @action, @measure)
+  if @is_slowdown() { margin(least, raised(baseline, @allowance)) > 0 }
+}
+
+spec fn raised(baseline: [Int?], allowance: Allowance?) -> [Int?] {
+  if allowance is some(allowed) { baseline.map(value => allowed.added_to(value)) } else { baseline }
+}
+
 // What one row is worked out from: its value in each trial of each build, and the plan's lines.
 data Series {
   action: Size,
   measure: Measure,
   values: Both<List<Int?>>,
+  least: List<Int?>,  // The candidate's values, without the tool's own work.
   allowance: Allowance?,
   budget: Amount?,
 }
@@ -73,6 +90,10 @@ fn measure_trials(plan: Plan, trials: [Trial], action: Size, measure: Measure) -
   trials.map(trial => measure.of(of_action(plan, trial, action)))
 }
 
+fn without_own_work(trials: [Trial]) -> List<Trial> {
+  trials.map(trial => trial.without_own_work())
+}
+
 fn compare(plan: Plan, trials: Both<List<Trial>>) -> List<Row> {
   // There's one row for each measure of each action.
   claim result.size == plan.actions.size * Measure.all.size
@@ -90,16 +111,22 @@ fn compare(plan: Plan, trials: Both<List<Trial>>) -> List<Row> {
       and row.owns_up_to(baseline, candidate)
   }
 
+  claim every row in result { row.is_candidates_doing(plan, trials) }
+
   // Each is judged by the plan's lines for its own action and measure.
   claim every row in result {
     row.allowance == plan.tolerances.allowance(row.action, row.measure)
       and row.budget?.budget == plan.tolerances.budget(row.action, row.measure)
       and row.is_fairly_excused()
       and if row.budget is some(check) {
-        check.is_right_for(measure_trials(plan, trials.candidate, row.action, row.measure))
+        check.is_right_for(
+          measure_trials(plan, trials.candidate, row.action, row.measure),
+          measure_trials(plan, without_own_work(trials.candidate), row.action, row.measure),
+        )
       }
   }
 
+  unhindered = without_own_work(trials.candidate)
   series = List.filled_by(plan.actions.size * Measure.all.size, index => {
     action = index / Measure.all.size
     measure = Measure.all[index % Measure.all.size]
@@ -107,6 +134,7 @@ fn compare(plan: Plan, trials: Both<List<Trial>>) -> List<Row> {
       action,
       measure,
       values: trials.map(build => measure_trials(plan, build, action, measure)),
+      least: measure_trials(plan, unhindered, action, measure),
       allowance: plan.tolerances.allowance(action, measure),
       budget: plan.tolerances.budget(action, measure),
     }
@@ -121,20 +149,59 @@ fn compare(plan: Plan, trials: Both<List<Trial>>) -> List<Row> {
     copy findings
   }
 
-  List.filled_by(series.size, index => series[index].row(findings[index], retests[index]))
+  prove every at, each in series {
+    if retests[at].difference is :higher {
+      margin(each.values.candidate, each.with_allowance().baseline) > 0
+    }
+  }
+
+  last_tests = if series.any(each => each.is_moved_by_own_work()) {
+    find_differences(series.map(each => each.at_best()), trials.baseline.size)
+  } else {
+    copy retests
+  }
+
+  prove every at, each in series {
+    if last_tests[at].difference is :higher {
+      margin(each.least, each.with_allowance().baseline) > 0
+    }
+  }
+
+  List.filled_by(series.size, at => series[at].row(findings[at], retests[at], last_tests[at]))
 }
 
 // Returns the values, with the allowance added to each of the baseline's.
 fn Series.with_allowance(self) -> Both<List<Int?>> {
+  claim result.baseline == raised(@values.baseline, @allowance)
+  claim result.candidate == @values.candidate
+
   allowance = @allowance else return @values
   Both { ..@values, baseline: @values.baseline.map(value => allowance.added_to(value)) }
 }
 
-// `retest` is what's found once the allowances are added.
-fn Series.row(self, finding: Finding, retest: Finding) -> Row {
+// The same, with the tool's own work taken off each of the candidate's.
+fn Series.at_best(self) -> Both<List<Int?>> { Both { ..@with_allowance(), candidate: @least } }
+
+// Whether taking that work off changes the order of some trials.
+fn Series.is_moved_by_own_work(self) -> Bool {
+  candidate_lead(@at_best()) < candidate_lead(@with_allowance())
+}
+
+// `retest` is what's found once the allowances are added, and `last_test` once the tool's own work
+// is taken off too.
+fn Series.row(self, finding: Finding, retest: Finding, last_test: Finding) -> Row {
   proved require is_supported(
     finding.difference, finding.p_value, @values.baseline, @values.candidate,
   )
+  proved require if retest.difference is :higher {
+    margin(@values.candidate, raised(@values.baseline, @allowance)) > 0
+  }
+
+  proved require if last_test.difference is :higher {
+    margin(@least, raised(@values.baseline, @allowance)) > 0
+  }
+
+  claim if result.is_slowdown() { margin(@least, raised(@values.baseline, @allowance)) > 0 }
   claim result.action == @action and result.measure == @measure
   claim result.medians.baseline == percentile(@values.baseline, 50)
   claim result.medians.candidate == percentile(@values.candidate, 50)
@@ -142,8 +209,9 @@ fn Series.row(self, finding: Finding, retest: Finding) -> Row {
   claim result.allowance == @allowance and result.budget?.budget == @budget
   claim result.is_fairly_excused()
   claim result.owns_up_to(@values.baseline, @values.candidate)
-  claim if retest.difference is :higher { result.excuse is none }
-  claim if result.budget is some(check) { check.is_right_for(@values.candidate) }
+  claim if retest.difference is :higher { result.excuse is none | some(:own_work) }
+  claim if last_test.difference is :higher { result.excuse != :own_work }
+  claim if result.budget is some(check) { check.is_right_for(@values.candidate, @least) }
 
   is_known = not @values.baseline.has(none) and not @values.candidate.has(none)
   has_enough_trials = finding.difference is not :too_few_trials
@@ -155,6 +223,19 @@ fn Series.row(self, finding: Finding, retest: Finding) -> Row {
   is_excused = finding.difference is :higher
     and retest.difference is not :higher
     and @with_allowance() != @values
+
+  // Nor does work that's too little to change the order of any two trials.
+  may_be_own_work = finding.difference is :higher
+    and last_test.difference is not :higher
+    and @is_moved_by_own_work()
+  excuse: Excuse? = if is_excused {
+    @allowance.map(allowance => allowance.excuse(medians))
+  } else if may_be_own_work {
+    :own_work
+  } else {
+    none
+  }
+
   Row {
     action: @action,
     measure: @measure,
@@ -163,8 +244,8 @@ fn Series.row(self, finding: Finding, retest: Finding) -> Row {
     difference: finding.difference,
     p_value: finding.p_value,
     allowance: @allowance,
-    excuse: if is_excused { @allowance.map(allowance => allowance.excuse(medians)) } else { none },
-    budget: @budget.map(budget => check_budget(budget, @values.candidate)),
+    excuse,
+    budget: @budget.map(budget => check_budget(budget, @values.candidate, @least)),
     may_hide_slowdown: @measure.is_time
       and finding.difference is :noise
       and is_above_the_rest(@values, @allowance else Allowance {}),
@@ -181,6 +262,7 @@ pub table Verdict  | exit_code: u8 | text: Str {
   no_baseline      | 3             | no_baseline_text
   too_few_trials   | 3             | "Can't tell: there were too few trials. Raise --trials."
   dropped_keys     | 3             | dropped_keys_text
+  own_work         | 3             | own_work_text
   hidden_slowdown  | 3             | hidden_slowdown_text
   unclear_slowdown | 3             | "Can't tell whether a slowdown is within its allowance."
   unclear_budget   | 3             | "Can't tell whether the candidate is within its budget."
@@ -191,6 +273,10 @@ const no_baseline_text =
   "Can't tell: the baseline answered none of an action's keys. Check the plan or raise the timeout."
 
 const dropped_keys_text = "Can't tell: most of the candidate's trials left a key unanswered."
+
+const own_work_text =
+  "Can't tell: keylag's own work could account for the extra delay. Try a smaller `size`."
+
 const hidden_slowdown_text = "Can't tell whether the baseline's slowest trials hide a slowdown."
 
 // Whether the report lists this row under this verdict. It does so even if another verdict decides
@@ -199,6 +285,7 @@ pub fn Verdict.lists(self, row: Row) -> Bool {
   match self {
     :slower => row.is_slowdown()
     :over_budget => row.budget?.verdict == :over
+    :own_work => row.excuse == :own_work or row.budget?.verdict == :own_work
     :hidden_slowdown => row.may_hide_slowdown
     :unclear_slowdown => row.excuse == :unclear
     :unclear_budget => row.budget?.verdict == :unclear
@@ -265,7 +352,8 @@ fn decide(plan: Plan, rows: [Row], trials: Both<List<Trial>>) -> Verdict {
   // In a pass, every budget is met and every excused slowdown is allowed, and the verdict admits
   // it.
   claim if result.exit_code == 0 {
-    rows.all(row => row.excuse != :unclear and (row.budget is none or row.budget?.verdict == :met))
+    rows.all(row => row.excuse is none | some(:allowed))
+      and rows.all(row => row.budget is none or row.budget?.verdict == :met)
       and (result is :allowed) == rows.any(row => row.excuse is not none)
   }
 
@@ -294,6 +382,7 @@ fn decide(plan: Plan, rows: [Row], trials: Both<List<Trial>>) -> Verdict {
   if not unanswered_actions(plan, trials.baseline).is_empty() { return :no_baseline }
   if rows.any(row => row.difference is :too_few_trials) { return :too_few_trials }
   if most_with_unanswered_keys(trials.candidate) is not none { return :dropped_keys }
+  if rows.any(row => Verdict.own_work.lists(row)) { return :own_work }
   if rows.any(row => Verdict.hidden_slowdown.lists(row)) { return :hidden_slowdown }
   if rows.any(row => Verdict.unclear_slowdown.lists(row)) { return :unclear_slowdown }
   if rows.any(row => Verdict.unclear_budget.lists(row)) { return :unclear_budget }
@@ -335,6 +424,10 @@ pub fn judge(plan: Plan, trials: Both<List<Trial>>) -> (List<Row>, Verdict) {
         and allowance.covers(row.medians.candidate, row.medians.baseline)
     }
   }
+
+  // The tool's own work can't make a slowdown: with that taken off, and the allowance added, the
+  // candidate is still above the baseline in more pairs of trials than it's below.
+  claim every row in result.0 { row.is_candidates_doing(plan, trials) }
 
   // No trial of a pass had a crash.
   claim if passes {

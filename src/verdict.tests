@@ -273,3 +273,42 @@ test "just a fifth of the baseline's trials is set aside, rounded down" {
 
   expect judge(three_actions(["", "", ""]), trials).1 == verdict
 }
+
+// Returns trials in which the first key takes this long, of which the tool's own work may be part.
+fn hindered(delay: Duration, own_work: Duration) -> List<Trial> {
+  trials_with(trial => {
+    trial.results[0] = answered(delay)
+    trial.results[0].own_work.completed = own_work
+  })
+}
+
+test "a candidate only fails for what the tool's own work can't account for" {
+  (line, own_work, verdict) = each(
+    ("", 0ms, Verdict.slower),
+    ("", 2ms, Verdict.slower),
+    ("", 2950us, Verdict.own_work),
+    ("", 6ms, Verdict.own_work),
+    ("allow 2ms", 500us, Verdict.slower),
+    ("allow 2ms", 1ms, Verdict.own_work),
+    ("allow 4ms", 6ms, Verdict.allowed),
+    ("allow 4ms\nbudget completed max 7ms", 999us, Verdict.over_budget),
+    ("allow 4ms\nbudget completed max 7ms", 1ms, Verdict.own_work),
+    ("allow 4ms\nbudget completed max 8ms", 1ms, Verdict.allowed),
+  )
+  trials = Both { baseline: steady(), candidate: hindered(8ms, own_work) }
+  expect judge(parse("{line}\n{two_actions}"), trials).1 == verdict
+}
+
+test "the tool's own work in one action doesn't excuse a slowdown in another" {
+  var candidate = hindered(8ms, 6ms)
+  for edit trial in candidate { trial.results[7] = answered(9ms) }
+
+  (rows, verdict) = judge(parse(two_actions), Both { baseline: steady(), candidate })
+  expect verdict == :slower
+  expect rows.filter(row => row.is_slowdown()).map(row => row.action) == [1]
+  expect rows.filter(row => Verdict.own_work.lists(row)).map(row => row.action) == [0, 0, 0]
+}
+
+test "the tool's own work doesn't make equal builds differ" {
+  expect judged(hindered(8ms, 6ms), hindered(8ms, 6ms)) == (:no_slowdown, [])
+}

@@ -43,7 +43,9 @@ pub fn Watch.new(plan: Plan) -> Watch {
 }
 
 pub fn Watch.add(edit self, plan: Plan, round: Both<Trial>) {
-  keys = round.map(trial => by_action(plan, trial))
+  // The tool's own work can't fail a candidate, so it can't stop a run either.
+  judged = Both { ..round, candidate: round.candidate.without_own_work() }
+  keys = judged.map(trial => by_action(plan, trial))
   for edit row in @rows {
     row.add(keys.map(build => row.measure.of(build[row.action])))
   }

@@ -53,6 +53,13 @@ test "nothing else is a failure" {
   expect steadily(plan_with("budget completed max 100us"), key(200), key(100)) is none
 }
 
+test "nor is a delay that may be the tool's own work" {
+  plan = plan_with(each("", "allow 1s\nbudget completed max 100us"))
+  hindered = KeyResult { ..key(150), own_work: Delays { first_response: 50us, completed: 50us } }
+  expect steadily(plan, key(100), hindered) is none
+  expect steadily(plan, key(100), KeyResult { ..hindered, outcome: key(151).outcome }) is not none
+}
+
 test "each row goes by its own action's lines, and by all the keys of that name" {
   plan = parse("""
     allow 50us

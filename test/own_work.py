@@ -9,7 +9,7 @@ import shlex
 
 from measuring import DOWN, HIDE_CURSOR, line_editor, report
 
-SIZES = ["size 1000 1000", "size 1000 700", "size 700 1000"]
+SIZES = ["size 1000 300", "size 500 500", "size 300 1000"]
 QUERY = "\x1b[6n"
 # Ways to draw before the change is done.
 HABITS = [
@@ -29,19 +29,28 @@ def compare(settings, baseline_ms, candidate_ms, habit):
 
 def test_a_faster_candidate_never_fails_however_it_draws():
     for habit in HABITS:
-        run = compare(draw.choice(["", "allow 1ms", "budget completed p50 8ms"]), 5, 1, habit)
+        run = compare(draw.choice(["", "allow 1ms", "budget completed p50 3ms"]), 2, 0.5, habit)
         assert run.returncode in (0, 3), (shlex.join(habit)[:40], run.stdout)
+
+
+def test_the_report_says_when_the_delay_may_be_the_tools_own():
+    run = compare("", 0.5, 0.1, ["--first", "\x1b[0m" * 30_000])
+    lines = run.stdout.splitlines()
+    assert run.returncode == 3, run.stdout
+    assert any(line.startswith("completed p50") and line.endswith("can't tell") for line in lines)
+    at = next(at for at, line in enumerate(lines) if "keylag's own work could account" in line)
+    assert "  down: " in lines[at + 1] and "completed p50" in lines[at + 1], run.stdout
 
 
 def test_a_much_slower_candidate_still_fails_however_it_draws():
     for habit in HABITS + [["--first", ".", "--writes", "300"]]:
-        run = compare("", 5, 300, habit)
+        run = compare("", 2, 150, habit)
         assert run.returncode == 1, (shlex.join(habit)[:40], run.stdout)
 
 
 def test_a_faster_candidate_never_fails_for_sharing_a_core_with_the_tool():
     os.sched_setaffinity(0, [min(os.sched_getaffinity(0))])  # This lasts, so the test comes last.
-    run = compare("", 5, 1, HABITS[2])
+    run = compare("", 2, 0.5, HABITS[2])
     assert run.returncode in (0, 3), run.stdout
 
 
