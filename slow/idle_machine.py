@@ -25,8 +25,13 @@ action down
 
 
 def test_on_a_large_screen_only_a_slower_candidate_fails():
-    for delay_ms, codes in [(0.15, [0, 3]), (5, [1])]:
-        candidate = line_editor(delay_ms, "--first", HIDE_CURSOR)
+    for delay_ms, first, codes in [
+        (0.15, HIDE_CURSOR, [0]),
+        (0.15, "\r", [0, 3]),
+        (5, HIDE_CURSOR, [1]),
+        (5, "\r", [1]),
+    ]:
+        candidate = line_editor(delay_ms, "--first", first)
         run = report("size 320 90" + DOWN, line_editor(0.3), candidate, trials=10)
         assert run.returncode in codes, run.stdout
 

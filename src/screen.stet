@@ -27,7 +27,11 @@ pub fn Screen.before_cursor(self) -> Text? {
   @rows[..cursor.row - 1].join("") + left
 }
 
-pub type Emulator { pane: tui.Pane, replies: List<u8> = [] }
+pub type Emulator {
+  pane: tui.Pane,
+  replies: List<u8> = [],
+  last_rows: List<Text>? = none,  // What the last output left showing, if it ended in ASCII.
+}
 
 pub fn Emulator.new(columns: tui.Dimension, rows: tui.Dimension) -> Emulator {
   var pane = tui.Pane.new(columns, rows, 0)
@@ -37,6 +41,7 @@ pub fn Emulator.new(columns: tui.Dimension, rows: tui.Dimension) -> Emulator {
   Emulator { pane }
 }
 
+const hide_cursor = "\u{1b}[?25l"
 const start_of_update = "\u{1b}[?2026h"
 const end_of_update = "\u{1b}[?2026l"
 
@@ -64,7 +69,20 @@ fn first_redraw_size(output: [u8]) -> Size {
 // terminal doesn't show.
 pub fn Emulator.draw(edit self, output: [u8]) -> Screen? {
   @replies.extend(@pane.push(output))
-  if @pane.is_updating() { none } else { @screen() }
+  last_rows = @last_rows.take()
+  if @pane.is_updating() { return none }
+
+  // Editors often hide the cursor just before they draw. Going over every cell for that would leave
+  // the redraw itself unread.
+  screen = if output == hide_cursor.bytes and take last_rows is some(rows) {
+    Screen { rows, cursor: none }
+  } else {
+    @screen()
+  }
+
+  // Any output can turn half of a character into a mark on the screen.
+  if output.last() is some(0..=127) { @last_rows = screen.rows }
+  screen
 }
 
 pub fn Emulator.screen(self) -> Screen {

@@ -84,3 +84,40 @@ test "any output can be split and drawn" (output: List<u8>) {
   expect redraws(output).sum(piece => piece.size) == output.size
   for piece in redraws(output) { _ = emulator.draw(piece)?.before_cursor() }
 }
+
+// Each of these leaves something half done, or finishes it.
+const fragments: [[u8]] = [
+  "abcde",
+  "\r\n",
+  "\u{1b}",
+  "[",
+  "[?25h",
+  "[3",
+  "]0;title",
+  "Pq",
+  "_x",
+  "^",
+  "X",
+  "(",
+  "\\",
+  "\u{7}",
+  "\u{301}",
+  "\u{200d}",
+  [0xe6],
+  [0x97],
+  [0xa5],
+  start_of_update,
+  end_of_update,
+]
+
+test "hiding the cursor gives the screen that going over every cell would, whatever came before" {
+  var emulator = Emulator.new(5, 2)
+  for fragment in [each(fragments), each(fragments), each(fragments)] {
+    _ = emulator.draw(fragment)
+  }
+
+  for _ in 0..2 {
+    screen = emulator.draw(hide_cursor)
+    expect screen == if emulator.pane.is_updating() { none } else { emulator.screen() }
+  }
+}
