@@ -74,7 +74,7 @@
 - After a trial a build is paused, gets SIGHUP and is resumed, and within a second it's killed with
   all that it started.
 - A build that's already dying of a crash when its trial ends, as while it dumps core, has crashed.
-  So has one that can't be paused within a second, and then dies of a crash's signal.
+  It gets a minute to end, and is then killed, which hides the crash.
 - A key is as punctual after a long pause as after a short one, whether or not the build is drawing,
   and under `nice` too.
 - The tool's own work only has to account for the part of a slowdown that's beyond its allowance.

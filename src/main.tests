@@ -258,7 +258,7 @@ fn with_odd_trials(
   (result, _) = tasks.race(run, () => {
     while Exec.calls.size < 2 * count and tasks.sleep(100ms) is :woke {}
     add_editor("new", usual)
-    _ = tasks.sleep(1h)
+    _ = tasks.sleep(24h)
   })
 
   result
@@ -553,12 +553,16 @@ test "two slow trials of the candidate aren't a slowdown" {
 // The simulated machine numbers its processes from here.
 const first_pid = 4_000_000
 
-// Sends a signal to each of these starts of a build, counted from 1, once it has drawn "line 4".
-fn with_deaths(deaths: [(Int, SignalKind)], run: fn() -> CommandResult) -> CommandResult {
+// Sends a signal to each of these starts of a build, counted from 1, once its keys are done.
+fn with_deaths(
+  deaths: [(Int, SignalKind)],
+  run: fn() -> CommandResult,
+  after: Duration = 280ms,
+) -> CommandResult {
   (result, _) = tasks.race(run, () => {
     for (start, signal) in deaths {
-      while Exec.calls.size < start and tasks.sleep(1ms) is :woke {}
-      _ = tasks.sleep(280ms)
+      while Exec.calls.size < start and tasks.sleep(10ms) is :woke {}
+      _ = tasks.sleep(after)
       with Children = FakeChildren.new() {
         newest =
           List.filled_by(100, at => first_pid + at).last_where(pid => Children.is_running(pid))
@@ -566,7 +570,7 @@ fn with_deaths(deaths: [(Int, SignalKind)], run: fn() -> CommandResult) -> Comma
       }
     }
 
-    _ = tasks.sleep(1h)
+    _ = tasks.sleep(24h)
   })
 
   result
@@ -603,6 +607,16 @@ test "a slower candidate's crashes are reported too, with a line for each signal
       The candidate crashed with SIGSEGV in 2 of 10 trials.
       The candidate crashed with SIGBUS in 1 of 10 trials.
       """)
+  })
+}
+
+// Like a build that's dumping core, a simulated one can't be paused.
+test "a build that takes long to die of its crash isn't killed first" {
+  with_tool(() => {
+    add_editors(20, 5)
+    result = with_deaths([(2, :segv)], () => run_down("", options: "-n 1"), after: 50s)
+    expect report_line(result, "The candidate")
+      == "The candidate crashed with SIGSEGV in 1 of 1 trials."
   })
 }
 

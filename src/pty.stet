@@ -173,6 +173,9 @@ pub fn Pty.receive(self, limit: Duration) -> Received? {
 
 pub const crash_signals: [SignalKind] = [:segv, :bus, :ill, :fpe, :abrt]
 
+// A large core dump can take this long, and killing the build meanwhile would hide its signal.
+const max_dying_time = 60s
+
 // `crash` is the signal that the build died of, if it crashed before it was hung up on.
 pub data Ending { text: Text, crash: SignalKind? = none }
 
@@ -180,8 +183,8 @@ pub data Ending { text: Text, crash: SignalKind? = none }
 pub fn Pty.stop(take self) -> Ending {
   // A build that has crashed can take a while to end, as when it dumps core, and a sound one may
   // die of the hang-up in the same way. Only the sound one can be paused first.
-  _ = Exec.signal(@child, :stop, false)
-  state = tasks.limit_waits(1s, () => Exec.wait(@child))
+  can_pause = Exec.signal(@child, :stop, false) is :done
+  state = tasks.limit_waits(if can_pause { max_dying_time } else { 1s }, () => Exec.wait(@child))
   status: exec.StopResult = match state {
     :exited(code) => :exited(code)
     :killed(signal) => :killed(signal)
