@@ -210,7 +210,10 @@ fn Series.row(self, finding: Finding, retest: Finding, last_test: Finding) -> Ro
   claim result.is_fairly_excused()
   claim result.owns_up_to(@values.baseline, @values.candidate)
   claim if retest.difference is :higher { result.excuse is none | some(:own_work) }
-  claim if last_test.difference is :higher { result.excuse != :own_work }
+  claim if last_test.difference is :higher or @least == @values.candidate {
+    result.excuse != :own_work
+  }
+
   claim if result.budget is some(check) { check.is_right_for(@values.candidate, @least) }
 
   is_known = not @values.baseline.has(none) and not @values.candidate.has(none)
