@@ -34,7 +34,8 @@ def test_a_faster_candidate_never_fails_however_it_draws():
 
 
 def test_the_report_says_when_the_delay_may_be_the_tools_own():
-    run = compare("", 0.5, 0.1, ["--first", "\x1b[0m" * 30_000])
+    # It waits for each answer, so the work on every query is sure to be in its delay.
+    run = compare("", 10, 0.5, ["--first", QUERY, "--writes", "20"])
     lines = run.stdout.splitlines()
     assert run.returncode == 3, run.stdout
     assert any(line.startswith("completed p50") and line.endswith("can't tell") for line in lines)
