@@ -6,10 +6,9 @@ It takes a few minutes. Run it by itself, as `stet build && PROGRAM=tmp/main slo
 import os
 import statistics
 import sys
-import tempfile
 
 sys.path.insert(0, os.path.join(os.path.dirname(__file__), "..", "test"))
-from measuring import DOWN, HIDE_CURSOR, line_editor, report, rows_by_build
+from measuring import DOWN, HIDE_CURSOR, line_editor, report, rows_by_build, run_tests
 
 LONG_PAUSE = """
 every 100ms
@@ -42,17 +41,12 @@ def test_a_slower_candidate_that_draws_a_clock_fails_after_a_long_pause():
 
 
 def test_a_key_is_on_time_after_a_long_pause():
+    plan, build = LONG_PAUSE.format(times=3), line_editor(0)
     for niceness in [0, 10]:
-        os.nice(niceness)  # This lasts, so the test comes last.
-        run = report(LONG_PAUSE.format(times=3), line_editor(0), line_editor(0), "--csv", trials=2)
+        run = report(plan, build, build, "--csv", trials=2, preexec_fn=lambda: os.nice(niceness))
         firsts = [row for rows in rows_by_build(run) for row in rows if row["key"] == "1"]
         late = [int(row["typed_late_us"]) for row in firsts]
         assert len(late) == 4 and statistics.median(late) < 1000, (niceness, late)
 
 
-os.environ["PROGRAM"] = os.path.abspath(os.environ["PROGRAM"])
-with tempfile.TemporaryDirectory() as folder:
-    os.chdir(folder)
-    for name, test in list(globals().items()):
-        if name.startswith("test_"):
-            test()
+run_tests(globals())

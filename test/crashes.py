@@ -5,7 +5,7 @@ import shutil
 import signal
 import sys
 
-from measuring import report
+from measuring import report, run_tests
 
 BUILD = """
 import os, resource, signal, sys, time, tty
@@ -95,6 +95,4 @@ def test_a_vim_that_clears_its_screen_as_it_dies_has_crashed():
     expect_crash("SIGSEGV", shlex.join(["sh", "-c", f"ulimit -c 0; exec {vim}"]), plan=plan)
 
 
-for name, test in list(globals().items()):
-    if name.startswith("test_"):
-        test()
+run_tests(globals())

@@ -5,7 +5,7 @@ import shlex
 import shutil
 import sys
 
-from measuring import column, measure, rows_by_build, run_once
+from measuring import column, measure, rows_by_build, run_once, run_tests
 
 BUILD = """
 import os, termios, time, tty
@@ -182,6 +182,4 @@ def test_the_echo_may_come_on_after_over_4_kb_of_keys_that_were_handled():
     expect_all_finished(plan, prompting(counts))
 
 
-for name, test in list(globals().items()):
-    if name.startswith("test_"):
-        test()
+run_tests(globals())

@@ -1,17 +1,6 @@
 #!/bin/sh
 # Tries --fail-fast on real builds, and on a plan of many actions.
-set -eu
-
-toy="python3 '$(dirname "$0")/toy_editor.py'"
-
-# Runs the program with the option, saves its output in out and err, and checks its exit code.
-expect_exit() {
-  expected=$1
-  shift
-  code=0
-  "$PROGRAM" --fail-fast "$@" > out 2> err || code=$?
-  [ "$code" = "$expected" ] || { echo "expected exit $expected, got $code"; cat out err; exit 1; }
-}
+. "$(dirname "$0")/expecting.sh"
 
 # Sets `rounds` from the line in this file that says that the run was stopped.
 expect_stopped() {
@@ -21,7 +10,7 @@ expect_stopped() {
 
 printf 'pause 10ms\ntimeout 20s\nstartup 60s\nready\nshows ">"\n' > plan
 printf 'action a\ntype a\ncursor after a\n' >> plan
-expect_exit 1 plan "$toy" "$toy --delay 0.2" --trials 1000 --csv
+expect_exit 1 plan "$toy" "$toy --delay 200" --fail-fast --trials 1000 --csv
 expect_stopped err
 [ "$(wc -l < out)" -eq $((1 + 2 * rounds)) ]
 
@@ -31,7 +20,7 @@ for number in $(seq 200); do
   printf 'action a%s\npress j 10 times\nshows "line {1,2..}"\n' "$number"
 done >> plan
 echo 'budget unanswered keys 9' >> plan
-expect_exit 1 plan "$toy --mute --batch" "$toy --mute --batch" --trials 1000
+expect_exit 1 plan "$toy --mute --batch" "$toy --mute --batch" --fail-fast --trials 1000
 expect_stopped out
 [ "$(grep -cE "^(baseline|candidate) +$((10 * rounds)) " out)" = 400 ]
 [ "$(tail -n 2 out)" = "The candidate is over budget.

@@ -4,8 +4,11 @@ import os
 import shlex
 import subprocess
 import sys
+import tempfile
 
 FOLDER = os.path.dirname(os.path.abspath(__file__))
+PROGRAM = os.path.abspath(os.environ["PROGRAM"])
+TOY = shlex.join([sys.executable, f"{FOLDER}/toy_editor.py"])
 HIDE_CURSOR = "\x1b[?25l"
 DOWN = """
 every 100ms
@@ -20,15 +23,27 @@ action down
 """
 
 
+def run_tests(names):
+    """Runs each of a script's functions whose name starts with test_, in an empty folder."""
+    tests = [test for name, test in names.items() if name.startswith("test_")]
+    assert tests
+    for test in tests:
+        with tempfile.TemporaryDirectory() as folder:
+            os.chdir(folder)
+            test()
+            os.chdir(FOLDER)
+
+
 def line_editor(delay_ms, *options):
     return shlex.join([sys.executable, f"{FOLDER}/line_editor.py", str(delay_ms), *options])
 
 
-def report(plan, baseline, candidate, *options, trials=1):
+def report(plan, baseline, candidate, *options, trials=1, **how):
+    """`how` goes to subprocess.run, so that what a test sets up ends with the tool's process."""
     with open("plan", "w") as file:
         file.write(plan)
-    command = [os.environ["PROGRAM"], "plan", baseline, candidate, f"--trials={trials}", *options]
-    return subprocess.run(command, capture_output=True, text=True, timeout=120)
+    command = [PROGRAM, "plan", baseline, candidate, f"--trials={trials}", *options]
+    return subprocess.run(command, capture_output=True, text=True, timeout=120, **how)
 
 
 def run_once(plan, baseline, candidate):

@@ -7,7 +7,7 @@ import os
 import random
 import shlex
 
-from measuring import DOWN, HIDE_CURSOR, line_editor, report
+from measuring import DOWN, HIDE_CURSOR, line_editor, report, run_tests
 
 SIZES = ["size 1000 300", "size 500 500", "size 300 1000"]
 QUERY = "\x1b[6n"
@@ -22,9 +22,10 @@ HABITS = [
 draw = random.Random(31)
 
 
-def compare(settings, baseline_ms, candidate_ms, habit):
+def compare(settings, baseline_ms, candidate_ms, habit, **how):
     plan = f"{draw.choice(SIZES)}\n{settings}" + DOWN.replace("3 times", "1 times")
-    return report(plan, line_editor(baseline_ms), line_editor(candidate_ms, *habit), trials=7)
+    builds = line_editor(baseline_ms), line_editor(candidate_ms, *habit)
+    return report(plan, *builds, trials=7, **how)
 
 
 def test_a_faster_candidate_never_fails_however_it_draws():
@@ -50,11 +51,9 @@ def test_a_much_slower_candidate_still_fails_however_it_draws():
 
 
 def test_a_faster_candidate_never_fails_for_sharing_a_core_with_the_tool():
-    os.sched_setaffinity(0, [min(os.sched_getaffinity(0))])  # This lasts, so the test comes last.
-    run = compare("", 2, 0.5, HABITS[2])
+    core = min(os.sched_getaffinity(0))
+    run = compare("", 2, 0.5, HABITS[2], preexec_fn=lambda: os.sched_setaffinity(0, [core]))
     assert run.returncode in (0, 3), run.stdout
 
 
-for name, test in list(globals().items()):
-    if name.startswith("test_"):
-        test()
+run_tests(globals())

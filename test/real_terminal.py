@@ -5,11 +5,9 @@ A busy machine can only make a delay longer, so these check the least that each 
 """
 import os
 import shlex
-import sys
 
-from measuring import column, measure
+from measuring import TOY, column, measure, run_tests
 
-TOY = shlex.join([sys.executable, os.path.join(os.path.dirname(__file__), "toy_editor.py")])
 TYPING = """
 every 50ms
 startup 60s
@@ -24,7 +22,7 @@ action typing
 
 def test_a_stall_shows_in_every_key_behind_it():
     queued, batched = measure(
-        TYPING.format(timeout="20s"), f"{TOY} --stall 2", f"{TOY} --stall 2 --batch"
+        TYPING.format(timeout="20s"), f"{TOY} --stall 2000", f"{TOY} --stall 2000 --batch"
     )
     for rows in (queued, batched):
         for index, row in enumerate(rows):
@@ -38,7 +36,7 @@ def test_a_stall_shows_in_keys_that_come_back_to_an_earlier_screen():
       press backspace 4 times
       cursor at 1 {7,6..}
     """
-    for rows in measure(plan, f"{TOY} --delay 0.2", f"{TOY} --delay 0.3"):
+    for rows in measure(plan, f"{TOY} --delay 200", f"{TOY} --delay 300"):
         for index, row in enumerate(rows):
             finished = int(row["due_us"]) + int(row["completed_us"])
             assert finished >= 300_000 + (index + 1) * 200_000, rows
@@ -48,7 +46,7 @@ def test_echo_is_never_a_response():
     cooked, raw = measure(
         "start with echo" + TYPING.format(timeout="500ms"),
         "sh -c 'printf \"> \"; exec sleep 60'",
-        f"{TOY} --echo --mute --stall 60",
+        f"{TOY} --echo --mute --stall 60000",
     )
     for rows in (cooked, raw):
         assert column(rows, "outcome") == ["unanswered"] * 5, rows
@@ -57,7 +55,7 @@ def test_echo_is_never_a_response():
 
 def test_a_build_that_switches_echo_on_is_timed_by_its_own_output():
     plan = TYPING.format(timeout="20s").replace("every 50ms", "every 500ms")
-    plain, echoing = measure(plan, f"{TOY} --delay 0.03", f"{TOY} --delay 0.03 --echo")
+    plain, echoing = measure(plan, f"{TOY} --delay 30", f"{TOY} --delay 30 --echo")
     for rows in (plain, echoing):
         assert all(int(delay) >= 30_000 for delay in column(rows, "first_us")), rows
         assert sum(map(int, column(rows, "bytes"))) == 5, rows
@@ -115,6 +113,4 @@ def test_nothing_outlives_its_trial():
     assert len(pids) == 2 and not any(os.path.exists(f"/proc/{pid}") for pid in pids), pids
 
 
-for name, test in list(globals().items()):
-    if name.startswith("test_"):
-        test()
+run_tests(globals())

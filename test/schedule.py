@@ -4,7 +4,7 @@ import shlex
 import statistics
 import sys
 
-from measuring import column, measure
+from measuring import column, measure, run_tests
 
 ANIMATION = r"""
 import itertools, os, sys, time, tty
@@ -52,6 +52,4 @@ def test_lateness_does_not_add_up_when_very_many_keys_are_waiting():
     expect_on_schedule("every 50us\ntimeout 1s", actions, limit_us=30_000)
 
 
-for name, test in list(globals().items()):
-    if name.startswith("test_"):
-        test()
+run_tests(globals())

@@ -6,8 +6,8 @@ import time
 import tty
 
 parser = argparse.ArgumentParser()
-parser.add_argument("--delay", type=float, default=0, help="seconds of work before each redraw")
-parser.add_argument("--stall", type=float, default=0, help="seconds to freeze at the first key")
+parser.add_argument("--delay", type=float, default=0, help="milliseconds before each redraw")
+parser.add_argument("--stall", type=float, default=0, help="milliseconds to freeze at the first key")
 parser.add_argument("--batch", action="store_true", help="redraw once for all the waiting keys")
 parser.add_argument("--echo", action="store_true", help="keep switching the terminal's echo on")
 parser.add_argument("--mute", action="store_true", help="draw nothing for any key")
@@ -33,7 +33,7 @@ draw(b"> ")
 
 is_first = True
 while keys := os.read(0, 4096 if options.batch else 1):
-    time.sleep(options.delay + (options.stall if is_first else 0))
+    time.sleep((options.delay + (options.stall if is_first else 0)) / 1000)
     is_first = False
     if options.echo:
         switch_echo_on()

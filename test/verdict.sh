@@ -1,19 +1,6 @@
 #!/bin/sh
 # Takes the built program from a plan to its verdict, on real builds and on a very large plan.
-set -eu
-
-toy="python3 '$(dirname "$0")/toy_editor.py'"
-
-# Runs the program, saves its report in the file out, and checks its exit code.
-expect_exit() {
-  expected=$1
-  shift
-  code=0
-  "$PROGRAM" "$@" > out 2>&1 || code=$?
-  [ "$code" = "$expected" ] || { echo "expected exit code $expected, got $code"; cat out; exit 1; }
-}
-
-expect_line() { grep -qE -- "$1" out || { echo "no line matches '$1'"; tail -40 out; exit 1; }; }
+. "$(dirname "$0")/expecting.sh"
 
 cat > plan <<'END'
 pause 50ms
@@ -25,25 +12,25 @@ action typing
   type abc
   cursor after {typed}
 END
-expect_exit 1 plan "$toy" "$toy --delay 0.15"
-expect_line '^completed p50 .* SLOWER$'
-expect_line '^The candidate is slower'
+expect_exit 1 plan "$toy" "$toy --delay 150"
+expect_line out '^completed p50 .* SLOWER$'
+expect_line out '^The candidate is slower'
 
 printf 'allow 15s\nbudget bytes drawn 3\n' >> plan
-expect_exit 0 plan "$toy" "$toy --delay 0.15"
-expect_line '^completed p50 .* allowed$'
-expect_line '^budget bytes drawn +3 +3 +0 of 10 +met$'
+expect_exit 0 plan "$toy" "$toy --delay 150"
+expect_line out '^completed p50 .* allowed$'
+expect_line out '^budget bytes drawn +3 +3 +0 of 10 +met$'
 
 # The keys stay on schedule through a flood of redraws, so their lateness wouldn't give it away.
 printf 'size 160 50\ntimeout 10ms\nstartup 60s\nready\nshows y\naction a\npress j\nshows x\n' > plan
 flood="yes '$(printf 'y\033[?2026l')'"
 expect_exit 3 plan "$flood" "$flood" --trials 1
-expect_line '^The candidate kept the tool from reading for up to [0-9.]+ms'
+expect_line out '^The candidate kept the tool from reading for up to [0-9.]+ms'
 
 # A plan that would take all the memory is refused, and no build is started.
 printf 'ready\nshows x\naction down\npress j 99999999999 times\nshows {1,2..}\n' > plan
 expect_exit 2 plan "touch started" "touch started"
-expect_line '^keylag: plan:4: .* 100000$'
+expect_line err '^keylag: plan:4: .* 100000$'
 [ ! -e started ]
 
 # 200 actions of 500 keys each, on a large screen, for builds that answer none of them.
@@ -53,7 +40,7 @@ for number in $(seq 200); do
 done >> plan
 expect_exit 3 plan "$toy --mute --batch" "$toy --mute --batch" --trials 2
 [ "$(grep -cE '^(baseline|candidate) +1000 +0 +0 +1000$' out)" = 400 ]
-expect_line 'both builds left keys unanswered'
+expect_line out 'both builds left keys unanswered'
 
 # The same plan, with every line that it could have for each of its actions.
 for number in $(seq 200); do
