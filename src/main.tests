@@ -167,14 +167,15 @@ const up = """
     shows "up \{1,2..}"
   """
 
-// Makes a build that takes this many milliseconds over each of the first j keys, and then over each
-// of the first k keys. It ignores the rest.
-fn add_editor(name: Str, downs: [Int], ups: [Int] = []) { Exec.register(name, editor(downs, ups)) }
-
-fn editor(downs: [Int], ups: [Int] = []) -> Script {
+// Returns a build that takes this many milliseconds over each of the first j keys, and then over
+// each of the first k keys. It draws nothing for a cost of none, or for any later key. For a j, it
+// writes `first` as it begins, and pads its redraw to `bytes`.
+fn editor(downs: [Int?], ups: [Int] = [], first: Str = "", bytes: Size = 0) -> Script {
   var steps: List<ScriptStep> = [:stdout("line 1")]
   for index, cost in downs {
-    steps += [:read_until("j"), :sleep(cost * 1ms), :stdout("\rline {index + 2}")]
+    steps.push(:read_until("j"))
+    delay = (cost else continue) * 1ms
+    steps += [:stdout(first), :sleep(delay), :stdout("\rline {index + 2}".pad_end(bytes))]
   }
 
   for index, cost in ups {
@@ -182,6 +183,13 @@ fn editor(downs: [Int], ups: [Int] = []) -> Script {
   }
 
   Script { steps: steps + [:sleep(1h)] }
+}
+
+fn add_editor(name: Str, downs: [Int?], ups: [Int] = []) { Exec.register(name, editor(downs, ups)) }
+
+// Has a build play this script in its next `count` trials, in place of its usual one.
+fn add_odd_trials(name: Str, count: Size, script: Script) {
+  for _ in 0..count { Exec.register_once(name, script) }
 }
 
 const no_baseline =
@@ -242,28 +250,6 @@ fn add_editors(old_cost: Int, new_cost: Int) {
   add_editor("new", [new_cost; 3])
 }
 
-// Makes new take 40 ms over each key in its first `slow_trials` trials, and `usual` ms after that.
-fn with_slow_trials(slow_trials: Int, usual: Int, run: fn() -> CommandResult) -> CommandResult {
-  with_odd_trials(slow_trials, [40; 3], [usual; 3], run)
-}
-
-// Gives new the `odd` costs in its first `count` trials, and the `usual` ones after that.
-fn with_odd_trials(
-  count: Int,
-  odd: [Int],
-  usual: [Int],
-  run: fn() -> CommandResult,
-) -> CommandResult {
-  add_editor("new", if count > 0 { odd } else { usual })
-  (result, _) = tasks.race(run, () => {
-    while Exec.calls.size < 2 * count and tasks.sleep(100ms) is :woke {}
-    add_editor("new", usual)
-    _ = tasks.sleep(24h)
-  })
-
-  result
-}
-
 // Returns what follows the line about lateness.
 fn ending(result: CommandResult) -> Text {
   result.stdout.cut_text("max 0.00ms.\n").1 else panic("there's no report")
@@ -304,9 +290,9 @@ test "a budget goes by the median trial, and is only OVER if that can't be chanc
     (3, 0, 3, "met"),
   )
   with_tool(() => {
-    add_editor("old", [60; 3])
-    result =
-      with_slow_trials(slow, 0, () => run_down("budget completed p50 16ms", options: "-n {trials}"))
+    add_editors(60, 0)
+    add_odd_trials("new", slow, editor([40; 3]))
+    result = run_down("budget completed p50 16ms", options: "-n {trials}")
     expect Int(result.exit_code) == exit_code
     expect report_line(result, "budget").ends_with(" {slow} of {trials} {verdict}")
     expect ending(result).ends_with("  down: completed p50\n") == (verdict != "met")
@@ -326,12 +312,7 @@ test "an unanswered key is over any budget for a delay" {
 
 test "a budget for bytes covers all the actions of its name" {
   with_tool(() => {
-    var steps: List<ScriptStep> = [:stdout("line 1")]
-    for number in 2..=5 {
-      steps += [:read_until("j"), :stdout("\rline {number}".pad_end(12))]
-    }
-
-    for name in ["old", "new"] { Exec.register(name, Script { steps: steps + [:sleep(1h)] }) }
+    for name in ["old", "new"] { Exec.register(name, editor([0; 4], bytes: 12)) }
     expect run_down("budget bytes drawn 36").exit_code == 0
     expect run_down("budget bytes drawn 35").exit_code == 1
 
@@ -372,12 +353,7 @@ test "a slowdown within its allowance passes, and is still reported" {
 
 test "a later first response can be allowed by itself" {
   with_tool(() => {
-    var steps: List<ScriptStep> = [:stdout("line 1")]
-    for number in 2..=4 {
-      steps += [:read_until("j"), :stdout("\r"), :sleep(60ms), :stdout("line {number}")]
-    }
-
-    Exec.register("old", Script { steps: steps + [:sleep(1h)] })
+    Exec.register("old", editor([60; 3], first: "\r"))
     add_editor("new", [30; 3])
     expect run_down("").exit_code == 1
     expect run_down("allow first response p50 50ms").exit_code == 0
@@ -389,8 +365,9 @@ test "a later first response can be allowed by itself" {
 test "an allowance goes by the median trial, unless the slowdown stands out beyond it" {
   (slow, exit_code, verdict) = each((5, 0, "allowed"), (6, 3, "can't tell"), (10, 1, "SLOWER"))
   with_tool(() => {
-    add_editor("old", [10; 3])
-    result = with_slow_trials(slow, 14, () => run_down("allow 15ms"))
+    add_editors(10, 14)
+    add_odd_trials("new", slow, editor([40; 3]))
+    result = run_down("allow 15ms")
     expect Int(result.exit_code) == exit_code
     expect report_line(result, "completed p50").ends_with(" {verdict}")
     expect ending(result).ends_with("  down: {all_delays}\n")
@@ -410,8 +387,9 @@ test "no allowance excuses an unanswered key" {
 
 test "a key that's dropped in only some trials can pass, and the report shows it" {
   with_tool(() => {
-    add_editor("old", [10; 3])
-    result = with_odd_trials(4, [10; 2], [10; 3], () => run_down("budget unanswered keys 0"))
+    add_editors(10, 10)
+    add_odd_trials("new", 4, editor([10; 2]))
+    result = run_down("budget unanswered keys 0")
     expect result.exit_code == 0
     expect report_line(result, "candidate") == "candidate 30 26 0 4"
     expect report_line(result, "budget") == "budget unanswered keys 0 0 4 of 10 met"
@@ -424,7 +402,9 @@ test "a candidate that's frozen in most of its trials doesn't pass" {
   (frozen, exit_code) = each((2, 0), (5, 0), (6, 3), (10, 1))
   with_tool(() => {
     add_editor("old", [20; 3])
-    result = with_odd_trials(10 - frozen, [5; 3], [], () => run_down(""))
+    add_editor("new", [])
+    add_odd_trials("new", 10 - frozen, editor([5; 3]))
+    result = run_down("")
     expect Int(result.exit_code) == exit_code
     expect (ending(result) == dropped_keys) == (exit_code == 3)
     expect report_line(result, "The candidate left")
@@ -436,23 +416,13 @@ test "a candidate that's frozen in most of its trials doesn't pass" {
   })
 }
 
-// A build that counts six j keys, and draws for all but this one.
-fn skipping(skipped: Int) -> Script {
-  var steps: List<ScriptStep> = [:stdout("line 1")]
-  for key in 1..=6 {
-    steps.push(:read_until("j"))
-    if key != skipped { steps += [:sleep(5ms), :stdout("\rline {key + 1}")] }
-  }
-
-  Script { steps: steps + [:sleep(1h)] }
-}
-
 test "a candidate that drops a key in every trial doesn't pass, though the action varies" {
   (trials, options) = each((10, ""), (10, "--csv"), (14, "--fail-fast"))
   with_tool(() => {
     add_editor("old", [20; 6])
-    for trial in 1..=trials {
-      Exec.register_once("new", skipping(if trial % 2 == 1 { 3 } else { 6 }))
+    for _ in 0..trials / 2 {
+      add_odd_trials("new", 1, editor([5, 5, none, 5, 5, 5]))
+      add_odd_trials("new", 1, editor([5, 5, 5, 5, 5, none]))
     }
 
     more = "action more\npress j 3 times\nshows 'line \{5,6..}'"
@@ -513,7 +483,7 @@ test "the report gives each action's own lines, and its ending keeps the verdict
 // Makes a build take 60 ms over each key in its next two trials, and 5 ms after that.
 fn add_cold_editor(name: Str) {
   add_editor(name, [5; 3])
-  for _ in 0..2 { Exec.register_once(name, editor([60; 3])) }
+  add_odd_trials(name, 2, editor([60; 3]))
 }
 
 test "two slow trials of the baseline don't hide a slowdown that's in every trial" {
@@ -717,13 +687,8 @@ test "--fail-fast stops for a candidate that ignores a key" {
 
 test "--fail-fast doesn't stop for a faster candidate, or for more bytes" {
   with_tool(() => {
-    var steps: List<ScriptStep> = [:stdout("line 1")]
-    for number in 2..=4 {
-      steps += [:read_until("j"), :sleep(10ms), :stdout("\rline {number}".repeat(2))]
-    }
-
     add_editor("old", [40; 3])
-    Exec.register("new", Script { steps: steps + [:sleep(1h)] })
+    Exec.register("new", editor([10; 3], bytes: 14))
     result = run_in_full("", 25)
     expect result.exit_code == 0 and result.stdout.contains(" MORE\n")
   })
@@ -748,8 +713,9 @@ test "--fail-fast doesn't stop when it can't tell" {
 test "--fail-fast doesn't stop for a bad start that would have failed a short run" {
   (settings, old_cost) = each(("", 10), ("budget completed p50 16ms", 60))
   with_tool(() => {
-    add_editor("old", [old_cost; 3])
-    result = with_slow_trials(9, 5, () => run_down(settings, options: "--fail-fast --trials 40"))
+    add_editors(old_cost, 5)
+    add_odd_trials("new", 9, editor([40; 3]))
+    result = run_down(settings, options: "--fail-fast --trials 40")
     expect result.exit_code == 0 and has_run_rounds(40)
 
     add_editor("new", [40; 3])
