@@ -1,39 +1,10 @@
 import random
-import ./ledger { Delays, KeyResult }
-import ./plan { parse }
-
-const two_actions = """
-  ready
-    shows >
-  action open
-    press o
-    shows menu
-  action scroll
-    press j 40 times
-    shows \{1,2..}
-  """
-
-fn answered(delay: Duration) -> KeyResult {
-  KeyResult { outcome: :answered(Delays { first_response: 1ms, completed: delay }), bytes: 10 }
-}
-
-// Returns trials in which each key takes 5 ms and a little noise, after `alter` has changed them.
-fn trials_with(alter: fn(edit Trial), count: Size = 10) -> List<Trial> {
-  List.filled_by(count, index => {
-    var trial = Trial { results: List.filled(41, answered(5ms + index * 10us)) }
-    alter(edit trial)
-    trial
-  })
-}
-
-fn steady(count: Size = 10) -> List<Trial> {
-  trials_with(_ => {}, count)
-}
+import ./samples { answered, open_and_scroll, plan_with, slower_by, steady, trials_of, trials_with }
 
 // Returns the verdict, and the measures that differ.
 fn judged(baseline: List<Trial>, candidate: List<Trial>) -> (Verdict, List<Text>) {
   trials = Both { baseline, candidate }
-  plan = parse(two_actions)
+  plan = open_and_scroll()
   rows = compare(plan, trials)
   differing = rows.filter(row => row.difference is :higher | :lower)
   (
@@ -79,9 +50,13 @@ test "missing evidence isn't a pass" {
   deaf = trials_with(trial => trial.results[0].outcome = :unanswered)
   expect judged(deaf, deaf).0 == :unmeasured
 
+  var cut_short = steady()
+  cut_short[2].early_end = "exit code 1"
+  expect judged(steady(), cut_short).0 == :ended_early
+
   var crashed = steady()
-  crashed[2].early_end = "signal 11"
-  expect judged(steady(), crashed).0 == :ended_early
+  crashed[2].crash = :segv
+  expect judged(steady(), crashed).0 == :crashed
 }
 
 test "the baseline's median trial decides whether there's anything to compare with" {
@@ -89,7 +64,7 @@ test "the baseline's median trial decides whether there's anything to compare wi
   var baseline = steady(count)
   for edit trial in baseline[..blank] { trial.results[0].outcome = :unanswered }
 
-  rows = compare(parse(two_actions), Both { baseline, candidate: steady(count) })
+  rows = compare(open_and_scroll(), Both { baseline, candidate: steady(count) })
   is_blank = rows.any(row => row.measure is :unanswered and row.medians.baseline == 1)
   expect is_blank == (2 * blank > count)
   expect judged(baseline, steady(count)).0 == if is_blank { :no_baseline } else { :no_slowdown }
@@ -98,29 +73,13 @@ test "the baseline's median trial decides whether there's anything to compare wi
 test "an early end is a better reason than a silent baseline, and too few trials a worse one" {
   var deaf = trials_with(trial => trial.results[0].outcome = :unanswered, 3)
   expect judged(deaf, steady(3)).0 == :no_baseline
-  deaf[0].early_end = "signal 11"
+  deaf[0].early_end = "exit code 1"
   expect judged(deaf, steady(3)).0 == :ended_early
 }
 
 test "a single trial gets no interval, which would look exact" {
-  rows = compare(parse(two_actions), Both { baseline: steady(1), candidate: steady(1) })
+  rows = compare(open_and_scroll(), Both { baseline: steady(1), candidate: steady(1) })
   expect rows.all(row => row.change is none)
-}
-
-// Returns a plan of three actions with one key each, and these lines in each.
-fn three_actions(lines: [Text]) -> Plan {
-  actions = List.filled_by(3, at => "action a{at}\npress j\nshows {at}\n{lines[at]}\n")
-  parse("ready\nshows >\n{actions.join("")}")
-}
-
-// `delays` has each action's microseconds in each trial, or none where its key was unanswered.
-fn trials_of(delays: [List<Int?>]) -> List<Trial> {
-  List.filled_by(delays[0].size, trial => Trial {
-    results: delays.map(action => {
-      micros = action[trial] else return KeyResult {}
-      KeyResult { outcome: :answered(Delays { first_response: 0us, completed: micros * 1us }) }
-    }),
-  })
 }
 
 // The model below takes this for an unanswered key's delay, and adds nothing to it.
@@ -164,7 +123,7 @@ test "allowances and budgets agree with a plain model" {
     baseline = random_delays(edit rng, 0)
     candidate = random_delays(edit rng, 30)
     amounts = List.filled_by(3, _ => (rng.below(3) * 12, rng.below(3) * 9, 115 + rng.below(50)))
-    plan = three_actions(amounts.map(((micros, percent, budget)) => {
+    plan = plan_with(action_lines: amounts.map(((micros, percent, budget)) => {
       "allow {micros}us or {percent}%\nbudget completed p95 {budget}us"
     }))
 
@@ -218,13 +177,9 @@ test "another row's allowance can't excuse a row whose own is zero" {
   expect model_findings(baseline, candidate)[1].difference == :higher
   expect model_findings(raised, candidate)[1].difference == :noise
 
-  plan = three_actions([each("", "allow 0ms", "allow 0%"), "allow 1ms", "allow 45us"])
+  plan = plan_with(action_lines: [each("", "allow 0ms", "allow 0%"), "allow 1ms", "allow 45us"])
   trials = Both { baseline: trials_of(baseline), candidate: trials_of(candidate) }
   expect decide(plan, compare(plan, trials), trials) == :slower
-}
-
-fn slower_by(micros: Int, delays: [Int?]) -> List<Int?> {
-  delays.map(delay => delay.map(known => known + micros))
 }
 
 test "no fifth of the baseline's trials hides a slowdown, however slow they are" {
@@ -239,7 +194,7 @@ test "no fifth of the baseline's trials hides a slowdown, however slow they are"
     }
 
     rng.shuffle(edit disturbed)
-    plan = three_actions(["allow {allowance}us", "", ""])
+    plan = plan_with(action_lines: ["allow {allowance}us", "", ""])
     trials = Both {
       baseline: trials_of([disturbed, usual, usual]),
       candidate: trials_of([slower_by(20 + allowance, usual), usual, usual]),
@@ -271,7 +226,7 @@ test "just a fifth of the baseline's trials is set aside, rounded down" {
     candidate: trials_of([slower_by(1000, usual), third, second]),
   }
 
-  expect judge(three_actions(["", "", ""]), trials).1 == verdict
+  expect judge(plan_with(action_lines: ["", "", ""]), trials).1 == verdict
 }
 
 // Returns trials in which the first key takes this long, of which the tool's own work may be part.
@@ -296,14 +251,14 @@ test "a candidate only fails for what the tool's own work can't account for" {
     ("allow 4ms\nbudget completed max 8ms", 1ms, Verdict.allowed),
   )
   trials = Both { baseline: steady(), candidate: hindered(8ms, own_work) }
-  expect judge(parse("{line}\n{two_actions}"), trials).1 == verdict
+  expect judge(open_and_scroll(line), trials).1 == verdict
 }
 
 test "the tool's own work in one action doesn't excuse a slowdown in another" {
   var candidate = hindered(8ms, 6ms)
   for edit trial in candidate { trial.results[7] = answered(9ms) }
 
-  (rows, verdict) = judge(parse(two_actions), Both { baseline: steady(), candidate })
+  (rows, verdict) = judge(open_and_scroll(), Both { baseline: steady(), candidate })
   expect verdict == :slower
   expect rows.filter(row => row.is_slowdown()).map(row => row.action) == [1]
   expect rows.filter(row => Verdict.own_work.lists(row)).map(row => row.action) == [0, 0, 0]

@@ -1,24 +1,8 @@
 import random
 import ./ledger { Delays }
 import ./plan { Key, parse }
+import ./samples { key, plan_with, round_of }
 import ./verdict { Verdict, judge }
-
-// Returns a plan with these lines among its settings, and one key in each action.
-fn plan_with(lines: Str, actions: Size = 2) -> Plan {
-  sections = List.filled_by(actions, at => "action a{at}\npress j\nshows {at}\n")
-  parse("{lines}\nready\nshows >\n{sections.join("")}")
-}
-
-fn key(micros: Int, bytes: Size = 10) -> KeyResult {
-  delay = micros * 1us
-  KeyResult { outcome: :answered(Delays { first_response: delay, completed: delay }), bytes }
-}
-
-// Returns a round in which the plan's last key has these results, and the others take 100 us.
-fn round_of(plan: Plan, baseline: KeyResult, candidate: KeyResult) -> Both<Trial> {
-  others = List.filled(plan.keys.size - 1, key(100))
-  Both { baseline, candidate }.map(last => Trial { results: others + [last] })
-}
 
 // Returns the first of the rounds after which the failure is clear. They're numbered from 1.
 fn first_clear(plan: Plan, rounds: Int, run: fn(Int) -> Both<Trial>) -> Int? {
@@ -89,14 +73,14 @@ test "one slow action is clear within 20 rounds, in a plan with the most that th
   set_time_limit(120s)
 
   // Reading so many actions from a plan's text would take most of the time.
-  var plan = plan_with("", 1)
+  var plan = plan_with("", [""])
   plan.actions = List.filled_by(100_000, at => "a{at}")
   plan.keys = List.filled_by(100_000, action => Key { ..plan.keys[0], action })
   expect steadily(plan, key(100), key(101)) == 19
 }
 
 test "one wild trial doesn't keep a slowdown from being clear within 20 rounds" {
-  (plan, wild) = (plan_with("", 4), each(1..=11))
+  (plan, wild) = (plan_with("", ["", "", "", ""]), each(1..=11))
   found = first_clear(plan, 20, round => {
     round_of(plan, key(if round == wild { 9000 } else { 100 + round }), key(3000 + round))
   })
@@ -129,7 +113,7 @@ test "a failure that's lost in the noise at first is clear later, and the report
 test "noise is seldom a clear failure, though it's looked at after every round" {
   set_time_limit(120s)
   (lines, baseline) = each(("", 100), ("allow 30us", 70), ("budget completed p50 149us", 900))
-  plan = plan_with(lines, 1)
+  plan = plan_with(lines, [""])
   var rng = random.new(22), alarms = 0
   for _ in 0..2000 {
     found = first_clear(plan, 60, _ => {
