@@ -43,7 +43,8 @@ def report(plan, baseline, candidate, *options, trials=1, **how):
     with open("plan", "w") as file:
         file.write(plan)
     command = [PROGRAM, "plan", baseline, candidate, f"--trials={trials}", *options]
-    return subprocess.run(command, capture_output=True, text=True, timeout=120, **how)
+    streams = {"stdout": subprocess.PIPE, "stderr": subprocess.PIPE}
+    return subprocess.run(command, text=True, timeout=120, **(streams | how))
 
 
 def run_once(plan, baseline, candidate):

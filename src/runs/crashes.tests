@@ -3,7 +3,10 @@ import exec { Script }
 import unix { SignalKind }
 import server/scenarios
 import ../main { with_tool }
-import ./helpers { add_editors, editor, ending, has_run_rounds, report_line, run_down, with_deaths }
+import ./helpers {
+  add_editors, add_odd_trials, all_delays, editor, ending, has_run_rounds, report_line, run_down,
+  with_deaths,
+}
 
 with scenarios
 
@@ -38,6 +41,42 @@ test "a slower candidate's crashes are reported too, with a line for each signal
       The candidate crashed with SIGSEGV in 2 of 10 trials.
       The candidate crashed with SIGBUS in 1 of 10 trials.
       """)
+  })
+}
+
+test "each build's crashes and early ends are reported, in that order" {
+  with_tool(() => {
+    add_editors(5, 5)
+    add_odd_trials("new", 1, editor([5; 3]))
+    add_odd_trials("new", 1, editor([]))
+    result = with_deaths([(1, :abrt)], () => {
+      with_deaths([(4, :segv)], () => run_down("", options: "-n 3"), after: 50ms)
+    })
+
+    expect result.exit_code == 3
+    expect result.stdout.ends_with("""
+
+      The baseline crashed with SIGABRT in 1 of 3 trials.
+      The candidate crashed with SIGSEGV in 1 of 3 trials.
+      The candidate ended early in trial 2, with signal 11.
+      The delays include the time that keys were typed late: p50 0.00ms, max 0.00ms.
+      Can't tell: a build crashed.
+
+      """)
+  })
+}
+
+test "a crash decides the run, and the allowed slowdowns are still named" {
+  with_tool(() => {
+    add_editors(5, 25)
+    result = with_deaths([(6, :segv)], () => run_down("allow 50ms"))
+    expect result.exit_code == 3
+    expect ending(result) == """
+      Can't tell: a build crashed.
+      The candidate has slowdowns that are allowed by the plan.
+        down: {all_delays}
+
+      """
   })
 }
 

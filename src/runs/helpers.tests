@@ -34,6 +34,13 @@ pub const up = """
     shows "up \{1,2..}"
   """
 
+// Goes on from where `down` ends, with the same key.
+pub const more = """
+  action more
+    press j 3 times
+    shows "line \{5,6..}"
+  """
+
 pub const all_delays = "first response p50, completed p50, completed p95, completed max"
 
 // Makes a build that takes this long over each of these keys.

@@ -1,7 +1,9 @@
 // Runs in which a few trials are much slower than the rest.
 import server/scenarios
 import ../main { with_tool }
-import ./helpers { add_editor, add_odd_trials, all_delays, editor, ending, report_line, run_down }
+import ./helpers {
+  add_editor, add_odd_trials, all_delays, editor, ending, more, report_line, run_down,
+}
 
 with scenarios
 
@@ -25,6 +27,23 @@ test "two slow trials of the baseline don't hide a slowdown that's in every tria
 
     add_cold_editor("old")
     expect run_down(settings, options: "--csv").exit_code == 3
+  })
+}
+
+test "a slowdown in one action comes before one that slow trials may hide in another" {
+  with_tool(() => {
+    add_editor("old", [5; 6])
+    add_odd_trials("old", 2, editor([45, 45, 45, 5, 5, 5]))
+    add_editor("new", [25; 6])
+    result = run_down("", more)
+    expect result.exit_code == 1
+    expect ending(result) == """
+      The candidate is slower.
+        more: {all_delays}
+      Can't tell whether the baseline's slowest trials hide a slowdown.
+        down: {all_delays}
+
+      """
   })
 }
 

@@ -2,7 +2,7 @@
 import server/scenarios { run_command, write_file }
 import ../main { with_tool }
 import ./helpers {
-  add_editor, add_editors, add_odd_trials, down, editor, ending, has_run_rounds, report_line,
+  add_editor, add_editors, add_odd_trials, down, editor, ending, has_run_rounds, more, report_line,
   run_down, up,
 }
 
@@ -94,12 +94,22 @@ test "a candidate that drops a key in every trial doesn't pass, though the actio
       add_odd_trials("new", 1, editor([5, 5, 5, 5, 5, none]))
     }
 
-    more = "action more\npress j 3 times\nshows 'line \{5,6..}'"
     result = run_down("budget unanswered keys 0", more, "--trials {trials} {options}")
     expect result.exit_code == 3 and has_run_rounds(trials)
     if options != "--csv" {
       expect ending(result) == dropped_keys
       expect result.stdout.contains("left a key unanswered in {trials} of {trials} trials.\n")
     }
+  })
+}
+
+test "dropped keys are counted even if too few trials is the reason that's given" {
+  with_tool(() => {
+    add_editors(5, 5)
+    add_odd_trials("new", 2, editor([5, 5]))
+    result = run_down("", options: "-n 3")
+    expect result.exit_code == 3
+    expect result.stdout.contains("\nThe candidate left a key unanswered in 2 of 3 trials.\n")
+    expect ending(result) == "Can't tell: there were too few trials. Raise --trials.\n"
   })
 }
