@@ -1,25 +1,10 @@
 // Runs two builds in turn, so that a drift in the machine's speed falls on both.
 import error
+import ./builds { Both, Build }
 import ./plan { Plan }
 import ./trial { NotReady, Trial }
 import ./verdict { Row, Verdict, judge }
 import ./watch { Watch }
-
-pub type Build = baseline | candidate
-
-// Holds one value for each build.
-pub data Both<T> { baseline: T, candidate: T }
-
-pub fn Both.of<T>(self, build: Build) -> edit T {
-  match build {
-    :baseline => @baseline
-    :candidate => @candidate
-  }
-}
-
-pub fn Both.map<T, U>(self, f: fn(T) -> U) -> Both<U> {
-  Both { baseline: f(@baseline), candidate: f(@candidate) }
-}
 
 pub data BuildFailed { build: Build, why: Text, screen: Text = "" }
 

@@ -8,11 +8,11 @@
 const intake_time = 10ms
 
 // The kernel has room for just under 4 KB that the build hasn't read.
-const max_unread_bytes = 4000
+const max_unread_input = 4000
 
 const ctrl_c: u8 = 3
 
-pub type Watch {
+pub type EchoDetector {
   pub readonly sent_count: Size = 0,
   handled_count: Size = 0,  // The build has been seen to handle this many of those bytes.
   latest: Input? = none,    // The last input, until some output follows it.
@@ -31,21 +31,21 @@ data Risk {
   has_run_out: Bool = false,    // The last read ended after `until`.
 }
 
-pub fn Watch.new() -> Watch { Watch {} }
+pub fn EchoDetector.new() -> EchoDetector { EchoDetector {} }
 
-pub fn Watch.has_risk(self) -> Bool { @risk is not none }
+pub fn EchoDetector.has_risk(self) -> Bool { @risk is not none }
 
 // `was_switched_off` says that the echo was on until just before this input was sent.
-pub fn Watch.note_sent(edit self, input: [u8], was_switched_off: Bool, now: MonotonicTime) {
+pub fn EchoDetector.note_sent(edit self, input: [u8], was_switched_off: Bool, now: MonotonicTime) {
   @sent_count += input.size
   @latest = Input { bytes: input, sent_at: now }
   if was_switched_off or @is_backed_up() { @prolong_risk(now) }
   if edit @risk is some(risk) { risk.input.extend(input) }
 }
 
-pub fn Watch.note_handled(edit self, count: Size) { @handled_count = count }
+pub fn EchoDetector.note_handled(edit self, count: Size) { @handled_count = count }
 
-pub fn Watch.note_echo_on(edit self) {
+pub fn EchoDetector.note_echo_on(edit self) {
   if edit @risk is some(risk) { risk.was_echo_on = true }
 }
 
@@ -58,7 +58,7 @@ pub data Reading {
 }
 
 // Returns whether the echo may be in this output, or in some before it.
-pub fn Watch.suspects_echo(edit self, reading: Reading) -> Bool {
+pub fn EchoDetector.suspects_echo(edit self, reading: Reading) -> Bool {
   if not reading.output.is_empty() and @latest.take() is some(input) {
     is_prompt = reading.at - input.sent_at < intake_time
     if reading.is_echo_on and is_prompt and is_just_echo(reading.output, input.bytes) {
@@ -80,9 +80,9 @@ pub fn Watch.suspects_echo(edit self, reading: Reading) -> Bool {
   false
 }
 
-fn Watch.is_backed_up(self) -> Bool { @sent_count - @handled_count > max_unread_bytes }
+fn EchoDetector.is_backed_up(self) -> Bool { @sent_count - @handled_count > max_unread_input }
 
-fn Watch.prolong_risk(edit self, now: MonotonicTime) {
+fn EchoDetector.prolong_risk(edit self, now: MonotonicTime) {
   until = now + intake_time
   @risk = Risk { ..(@risk.take() else Risk { until }), until, has_run_out: false }
 }

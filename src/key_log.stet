@@ -1,6 +1,6 @@
 // Lists every key of every trial as CSV, for those who want to do their own sums.
 import csv
-import ./comparison { Both, Build }
+import ./builds { Both, Build }
 import ./ledger { Outcome }
 import ./plan { Plan }
 import ./trial { Trial }

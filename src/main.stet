@@ -4,7 +4,8 @@ import io
 import net
 import shlex
 import unix
-import ./comparison { Both, Build, BuildFailed, Comparison, run_trials }
+import ./builds { Both, Build }
+import ./comparison { BuildFailed, Comparison, run_trials }
 import ./key_log
 import ./plan { Plan, PlanError }
 import ./pty

@@ -1,6 +1,6 @@
 // A few slow trials of the baseline can keep the shuffles from finding a slowdown of any size.
-import ./comparison { Both }
-import ./resample { is_above, margin, score }
+import ./builds { Both }
+import ./resample { is_above, lead_over, score }
 import ./summary { percentile }
 import ./tolerance { Allowance, is_within }
 
@@ -27,7 +27,7 @@ pub fn is_above_the_rest(values: Both<List<Int?>>, allowance: Allowance) -> Bool
 pub proof fn plain_is_higher(baseline: [Int?], candidate: [Int?], allowance: Allowance) {
   require not baseline.is_empty() and not candidate.is_empty()
   claim if is_plain_slowdown(baseline, candidate, allowance) {
-    margin(candidate, baseline) > 0
+    lead_over(candidate, baseline) > 0
       and not allowance.covers(percentile(candidate, 50), percentile(baseline, 50))
   }
 

@@ -4,7 +4,7 @@ import exec
 import net
 import tasks
 import unix { SignalKind }
-import ./echo { Reading, Watch }
+import ./echo { EchoDetector, Reading }
 import ./plan { Settings }
 
 // Reading no more than this at a time keeps a flood of output from holding up the next key.
@@ -22,7 +22,7 @@ pub type Pty {
   child: exec.Child,
   master: net.ConnId,
   unsent: List<u8> = [],
-  watch: Watch = Watch.new(),
+  echo: EchoDetector = EchoDetector.new(),
   pub readonly had_echo_on: Bool = false,
 }
 
@@ -75,14 +75,14 @@ pub fn Pty.send(edit self, bytes: [u8]) {
   was_echoing = is_echoing(@master)
   if was_echoing {
     @had_echo_on = true
-    @watch.note_echo_on()
+    @echo.note_echo_on()
     switch_echo_off(@master)
     if is_echoing(@master) { return }
   }
 
   match Net.write_some(@master, @unsent) {
     :sent(count) => {
-      @watch.note_sent(@unsent[..count], was_echoing, Clock.monotonic())
+      @echo.note_sent(@unsent[..count], was_echoing, Clock.monotonic())
       @unsent.remove_range(0, count)
     }
     :closed => @unsent.clear()  // The next read reports it.
@@ -91,12 +91,12 @@ pub fn Pty.send(edit self, bytes: [u8]) {
 }
 
 // Returns how many bytes `send` has been given.
-pub fn Pty.input_size(self) -> Size { @watch.sent_count + @unsent.size }
+pub fn Pty.input_size(self) -> Size { @echo.sent_count + @unsent.size }
 
 // Fails if the output that has just been received can't be told from the echo. The build is known
 // to have read the first `handled` bytes of its input.
 pub fn Pty.rule_out_echo(edit self, output: [u8], handled: Size) {
-  @watch.note_handled(handled)
+  @echo.note_handled(handled)
   reading = Reading {
     output,
     is_all: output.size < max_read_bytes,
@@ -104,7 +104,7 @@ pub fn Pty.rule_out_echo(edit self, output: [u8], handled: Size) {
     at: Clock.monotonic(),
   }
 
-  if @watch.suspects_echo(reading) {
+  if @echo.suspects_echo(reading) {
     fail error.other(
       "its terminal may have echoed keys, since the echo came on while they were on their way"
     )
@@ -152,7 +152,7 @@ pub fn Pty.receive(self, limit: Duration) -> Received? {
   _ = Net.read_some(@master, edit output, max_read_bytes)
   was_waiting = not output.is_empty()
   if not was_waiting {
-    is_idle = @unsent.is_empty() and not @watch.has_risk()
+    is_idle = @unsent.is_empty() and not @echo.has_risk()
     wait = if is_idle { next_wait(limit) } else { min(limit, retry_interval) }
 
     // Unlike a task's sleep, a Timer's isn't rounded up to a millisecond.

@@ -1,11 +1,11 @@
 // Words the results for a person.
 import printf
 import unicode
-import ./comparison { Both, Build }
+import ./builds { Both, Build }
 import ./ledger { KeyResult }
 import ./plan { Plan }
 import ./pty { crash_signals }
-import ./resample { Change }
+import ./resample { Estimate }
 import ./summary { Percent, Quantity, percentile, tally }
 import ./tolerance { Allowance, BudgetVerdict }
 import ./trial { Trial }
@@ -130,7 +130,7 @@ fn differences(rows: [Row], timeout: Duration) -> Text {
       row.measure.label,
       amount(row.medians.baseline, is_time, timeout),
       amount(row.medians.candidate, is_time, timeout),
-      row.change.map(change => signed(change.estimate, is_time)) else "-",
+      row.change.map(change => signed(change.value, is_time)) else "-",
       row.change.map(change => interval(change, is_time)) else "-",
       if row.p_value < 0.001 { "<0.001" } else { row.p_value.to_fixed(3) },
       judgment(row),
@@ -194,7 +194,7 @@ table budget_judgment(verdict: BudgetVerdict) -> Str {
   :unclear or :own_work => "can't tell"
 }
 
-fn interval(change: Change, is_time: Bool) -> Text {
+fn interval(change: Estimate, is_time: Bool) -> Text {
   "{signed(change.low, is_time)} to {signed(change.high, is_time)}"
 }
 

@@ -1,7 +1,7 @@
 // Tells real differences from noise. The unit is always a whole trial, because the keys of one
 // trial share its luck, and treating them as independent would make noise look real.
 import random
-import ./comparison { Both }
+import ./builds { Both }
 
 // The chance that two equal builds are said to differ, in any measure of the whole report.
 const false_alarm_rate = 0.01
@@ -25,8 +25,10 @@ pub spec fn is_above(value: Int?, other: Int?) -> Bool {
   other is some(known) and (value is none or (value is some(number) and number > known))
 }
 
-// Of all pairs of one value from each side, how many more have ours above than below.
-pub spec fn margin(ours: [Int?], theirs: [Int?]) -> Int { ours.sum(value => score(value, theirs)) }
+// Our lead is how many more of the pairs of one value from each side have ours above than below.
+pub spec fn lead_over(ours: [Int?], theirs: [Int?]) -> Int {
+  ours.sum(value => score(value, theirs))
+}
 
 pub spec fn score(value: Int?, others: [Int?]) -> Int {
   others.count(other => is_above(value, other)) - others.count(other => is_above(other, value))
@@ -40,8 +42,8 @@ pub spec fn is_supported(
   candidate: [Int?],
 ) -> Bool {
   match found {
-    :higher => baseline.size >= 5 and not (chance > 0.01) and margin(candidate, baseline) > 0
-    :lower => baseline.size >= 5 and not (chance > 0.01) and margin(candidate, baseline) <= 0
+    :higher => baseline.size >= 5 and not (chance > 0.01) and lead_over(candidate, baseline) > 0
+    :lower => baseline.size >= 5 and not (chance > 0.01) and lead_over(candidate, baseline) <= 0
     :noise => baseline.size >= 5 and chance > 0.01
     :too_few_trials => true
   }
@@ -72,7 +74,10 @@ pub fn find_differences(measures: [Both<List<Int?>>], trials: Size) -> List<Find
   for _ in 0..shuffles {
     rng.shuffle(edit order)
     var largest = 0
-    for measure in scores { largest = max(largest, lead(measure, order[..trials]).abs()) }
+    for each in scores {
+      largest = max(largest, group_lead(each, order[..trials]).abs())
+    }
+
     chance_leads.push(largest)
   }
 
@@ -90,7 +95,7 @@ fn difference(can_decide: Bool, chance: F64, real_lead: Int) -> Difference {
 }
 
 // A trial's score is how many trials it's above, less how many it's below. Only the order counts,
-// so one wild trial can't make a difference or hide one.
+// so one wild trial can't make a difference. It can hide one, which outliers.stet looks for.
 fn rank_scores(values: [Int?]) -> List<Int> {
   claim result == values.map(value => score(value, values))
 
@@ -111,67 +116,66 @@ fn is_less(value: Int?, other: Int?) -> Bool {
 }
 
 pub fn candidate_lead(values: Both<List<Int?>>) -> Int {
-  claim result == margin(values.candidate, values.baseline)
+  claim result == lead_over(values.candidate, values.baseline)
 
   all = values.candidate + values.baseline
   scores = rank_scores(all)
-  proof margin_is_opposite(values.candidate, values.candidate)
-  proof margins_add(values.candidate, values.candidate, values.baseline)
+  proof lead_is_opposite(values.candidate, values.candidate)
+  proof leads_add(values.candidate, values.candidate, values.baseline)
   scores[..values.candidate.size].sum()
 }
 
-pub proof fn margins_add(ours: [Int?], first: [Int?], second: [Int?]) {
-  claim margin(ours, first + second) == margin(ours, first) + margin(ours, second)
+pub proof fn leads_add(ours: [Int?], first: [Int?], second: [Int?]) {
+  claim lead_over(ours, first + second) == lead_over(ours, first) + lead_over(ours, second)
 }
 
-pub proof fn margin_over_one(ours: [Int?], other: Int?) {
-  claim margin(ours, [other]) == -score(other, ours)
+pub proof fn lead_over_one(ours: [Int?], other: Int?) {
+  claim lead_over(ours, [other]) == -score(other, ours)
 }
 
-proof fn margin_is_opposite(ours: [Int?], theirs: [Int?]) {
-  claim margin(ours, theirs) == -margin(theirs, ours)
+proof fn lead_is_opposite(ours: [Int?], theirs: [Int?]) {
+  claim lead_over(ours, theirs) == -lead_over(theirs, ours)
 
   if theirs.size > 0 {
     rest = theirs[..theirs.size - 1]
     last = theirs[theirs.size - 1]
-    margin_is_opposite(ours, rest)
+    lead_is_opposite(ours, rest)
 
-    // The margin over all of theirs is that over the rest, plus that over the last.
-    margins_add(ours, rest, [last])
-    margin_over_one(ours, last)
+    // The lead over all of theirs is that over the rest, plus that over the last.
+    leads_add(ours, rest, [last])
+    lead_over_one(ours, last)
   }
 }
 
-// Of all pairs of a trial in the group and one outside it, returns how many more have the higher
-// value inside than outside.
-fn lead(scores: [Int], group: [Int]) -> Int { group.sum(trial => scores[trial]) }
+// Returns the lead of the trials in the group over all the others.
+fn group_lead(scores: [Int], group: [Int]) -> Int { group.sum(trial => scores[trial]) }
 
 // The real deal counts as one of the random ones, so this is never zero.
 fn p_value(real_lead: Int, chance_leads: [Int]) -> F64 {
   F64(chance_leads.count(chance => chance >= real_lead) + 1) / F64(chance_leads.size + 1)
 }
 
-pub data Change { estimate: Int, low: Int, high: Int }
+pub data Estimate { value: Int, low: Int, high: Int }
 
 // Returns how far the candidate's median trial is above the baseline's, with a 95% interval from
 // drawing the trials again with replacement (the bootstrap).
-pub fn estimate_change(values: Both<List<Int>>) -> Change {
+pub fn estimate_change(values: Both<List<Int>>) -> Estimate {
   var rng = random.new(seed), changes = List<Int>()
   for _ in 0..bootstraps {
-    candidate = median(redraw(values.candidate, edit rng))
-    changes.push(candidate - median(redraw(values.baseline, edit rng)))
+    candidate = median(bootstrap_sample(values.candidate, edit rng))
+    changes.push(candidate - median(bootstrap_sample(values.baseline, edit rng)))
   }
 
   changes.sort()
   tail = bootstraps / 40
-  Change {
-    estimate: median(values.candidate) - median(values.baseline),
+  Estimate {
+    value: median(values.candidate) - median(values.baseline),
     low: changes[tail],
     high: changes[bootstraps - 1 - tail],
   }
 }
 
-fn redraw(values: [Int], edit rng: random.Rng) -> List<Int> {
+fn bootstrap_sample(values: [Int], edit rng: random.Rng) -> List<Int> {
   List.filled_by(values.size, _ => values[rng.below(values.size)])
 }
 

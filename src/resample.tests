@@ -22,7 +22,7 @@ test "equal or mingled trials are noise" {
   expect judge(from(0, 8), from(1, 8)).difference == :noise
 }
 
-test "one wild trial neither makes a difference nor hides one" {
+test "one wild trial makes no difference, and doesn't hide one where there's only one measure" {
   expect judge(from(0, 10), from(0, 9) + [1_000_000]).difference == :noise
   expect judge(from(0, 9) + [1_000_000], from(20, 10)).difference == :higher
 }
@@ -97,7 +97,7 @@ test "a slowdown of a tenth is found among the noise" {
 }
 
 test "the interval is as wide as the trials are scattered" {
-  expect estimate_change(both([5, 5, 5], [8, 8, 8])) == Change { estimate: 3, low: 3, high: 3 }
+  expect estimate_change(both([5, 5, 5], [8, 8, 8])) == Estimate { value: 3, low: 3, high: 3 }
   change = estimate_change(both(from(0, 21), from(100, 21)))
-  expect change.estimate == 100 and 92 <= change.low <= 96 and 104 <= change.high <= 108
+  expect change.value == 100 and 92 <= change.low <= 96 and 104 <= change.high <= 108
 }

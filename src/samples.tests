@@ -1,5 +1,5 @@
 // Makes plans, keys and trials, for the tests that judge them without running a build.
-import ./comparison { Both }
+import ./builds { Both }
 import ./ledger { Delays, KeyResult }
 import ./plan { Plan, parse }
 import ./trial { Trial }

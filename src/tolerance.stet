@@ -1,6 +1,6 @@
 // What a plan says is too slow, which of its lines applies to a row, and how the row fares.
+import ./builds { Both }
 import ./coin
-import ./comparison { Both }
 import ./measure { Measure }
 import ./resample { is_above }
 import ./summary { percentile }

@@ -1,11 +1,11 @@
 // Compares the two builds on each measure of each action, and reaches one verdict.
-import ./comparison { Both }
+import ./builds { Both }
 import ./measure { Measure }
 import ./outliers { is_above_the_rest, is_plain_slowdown, plain_is_higher }
 import ./plan { Plan }
 import ./resample {
-  Change, Difference, Finding, candidate_lead, estimate_change, find_differences, is_supported,
-  margin,
+  Difference, Estimate, Finding, candidate_lead, estimate_change, find_differences, is_supported,
+  lead_over,
 }
 import ./summary { of_action, percentile }
 import ./tolerance { Allowance, Amount, BudgetCheck, Excuse, check_budget }
@@ -15,7 +15,7 @@ pub data Row {
   action: Size,
   measure: Measure,
   medians: Both<Int?>,  // Over the trials.
-  change: Change?,      // None if a trial's value is unknown, or there are too few trials.
+  change: Estimate?,    // None if a trial's value is unknown, or there are too few trials.
   difference: Difference,
   p_value: F64,
   allowance: Allowance?,
@@ -55,7 +55,7 @@ spec fn Row.owns_up_to(self, baseline: [Int?], candidate: [Int?]) -> Bool {
 spec fn Row.is_candidates_doing(self, plan: Plan, trials: Both<List<Trial>>) -> Bool {
   baseline = measure_trials(plan, trials.baseline, @action, @measure)
   least = measure_trials(plan, without_own_work(trials.candidate), @action, @measure)
-  if @is_slowdown() { margin(least, raised(baseline, @allowance)) > 0 }
+  if @is_slowdown() { lead_over(least, raised(baseline, @allowance)) > 0 }
 }
 
 spec fn raised(baseline: [Int?], allowance: Allowance?) -> [Int?] {
@@ -151,7 +151,7 @@ fn compare(plan: Plan, trials: Both<List<Trial>>) -> List<Row> {
 
   prove every at, each in series {
     if retests[at].difference is :higher {
-      margin(each.values.candidate, each.with_allowance().baseline) > 0
+      lead_over(each.values.candidate, each.with_allowance().baseline) > 0
     }
   }
 
@@ -163,7 +163,7 @@ fn compare(plan: Plan, trials: Both<List<Trial>>) -> List<Row> {
 
   prove every at, each in series {
     if last_tests[at].difference is :higher {
-      margin(each.least, each.with_allowance().baseline) > 0
+      lead_over(each.least, each.with_allowance().baseline) > 0
     }
   }
 
@@ -194,14 +194,14 @@ fn Series.row(self, finding: Finding, retest: Finding, last_test: Finding) -> Ro
     finding.difference, finding.p_value, @values.baseline, @values.candidate,
   )
   proved require if retest.difference is :higher {
-    margin(@values.candidate, raised(@values.baseline, @allowance)) > 0
+    lead_over(@values.candidate, raised(@values.baseline, @allowance)) > 0
   }
 
   proved require if last_test.difference is :higher {
-    margin(@least, raised(@values.baseline, @allowance)) > 0
+    lead_over(@least, raised(@values.baseline, @allowance)) > 0
   }
 
-  claim if result.is_slowdown() { margin(@least, raised(@values.baseline, @allowance)) > 0 }
+  claim if result.is_slowdown() { lead_over(@least, raised(@values.baseline, @allowance)) > 0 }
   claim result.action == @action and result.measure == @measure
   claim result.medians.baseline == percentile(@values.baseline, 50)
   claim result.medians.candidate == percentile(@values.candidate, 50)

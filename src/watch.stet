@@ -3,9 +3,9 @@
 // Asking the report's question after every round would give noise many chances to pass for a
 // failure. So round n needs odds of 1 in 100 n², and from the first round that's looked at, all of
 // those add up to less than 1 in 1,000. It also has to cost much less than the report.
+import ./builds { Both }
 import ./coin
-import ./comparison { Both }
-import ./lead { Lead, chance_of }
+import ./lead { Standings, chance_of }
 import ./ledger { KeyResult }
 import ./measure { Measure }
 import ./plan { Plan }
@@ -22,7 +22,8 @@ type WatchedRow {
   measure: Measure,
   allowance: Allowance,
   budget: Amount?,
-  lead: Lead = Lead.new(),  // Over the baseline's trials, with the allowance added to each.
+  // Over the baseline's trials, with the allowance added to each.
+  standings: Standings = Standings.new(),
   trials_over: Size = 0,
 }
 
@@ -55,7 +56,7 @@ pub fn Watch.add(edit self, plan: Plan, round: Both<Trial>) {
 
 fn WatchedRow.add(edit self, values: Both<Int?>) {
   if @measure.is_slowdown {
-    @lead.add(Both { ..values, baseline: @allowance.added_to(values.baseline) })
+    @standings.add(Both { ..values, baseline: @allowance.added_to(values.baseline) })
   }
 
   if @budget is some(budget) and not is_within(values.candidate, budget) { @trials_over += 1 }
@@ -75,7 +76,7 @@ pub fn Watch.is_clear_failure(self) -> Bool {
 
 // As in the report, the rows share one chance of being called slower by mistake.
 fn Watch.is_slower(self, odds: Int) -> Bool {
-  leads = @rows.filter_map(row => if row.measure.is_slowdown { row.lead.pairs } else { none })
+  leads = @rows.filter_map(row => if row.measure.is_slowdown { row.standings.lead } else { none })
   leads.max() is some(most) and chance_of(most, @rounds) * F64(leads.size) * F64(odds) <= 1.0
 }
 

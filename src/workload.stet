@@ -2,7 +2,7 @@
 // more, answer a query or type the next key.
 
 // The kernel hands over 4 KB at a time, and soon makes a build wait if nobody takes it.
-const max_unread_bytes = 4000
+const max_unread_output = 4000
 
 // The work on what one read found. Times are counted from when the build was ready.
 pub data Spell {
@@ -16,7 +16,7 @@ pub data Spell {
 // A build that went on drawing through a spell, and had room to, wasn't held up by it. Any other
 // may have been, if only because the tool had its core.
 fn Spell.may_hold_up_build(self, next: Spell) -> Bool {
-  not next.was_waiting or next.output_size > max_unread_bytes or @had_query or next.had_query
+  not next.was_waiting or next.output_size > max_unread_output or @had_query or next.had_query
 }
 
 // `held_before` is the length of the earlier spells that may have held up the build.
