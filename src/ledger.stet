@@ -22,25 +22,6 @@ pub data KeyResult {
   bytes: Int = 0,
   lateness: Duration? = none,   // How long after it was due it was typed, if it ever was.
   was_on_screen: Bool = false,  // Whether its change was on the screen before it was typed.
-  // The most that the tool's own work can have added to each delay.
-  own_work: Delays = Delays { first_response: 0s, completed: 0s },
-}
-
-pub fn KeyResult.without_own_work(self) -> KeyResult {
-  outcome: Outcome = match @outcome {
-    :answered(delays) => :answered(delays.minus(@own_work))
-    :merged(delays) => :merged(delays.minus(@own_work))
-    :unanswered => :unanswered
-  }
-
-  KeyResult { ..self, outcome }
-}
-
-fn Delays.minus(self, part: Delays) -> Delays {
-  Delays {
-    first_response: @first_response - part.first_response,
-    completed: @completed - part.completed,
-  }
 }
 
 // A key that has been typed, and may still finish in time.

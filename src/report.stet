@@ -212,7 +212,7 @@ fn amount(value: Int?, is_time: Bool, timeout: Duration) -> Text {
 fn milliseconds(micros: Int) -> Text { "{(F64(micros) / 1000.0).to_fixed(2)}ms" }
 
 // A redraw usually takes the tool well under a millisecond.
-const notable_read_lag = 10ms
+const notable_spell = 10ms
 
 // Returns what a reader should know before trusting one build's numbers.
 fn notes(plan: Plan, trials: [Trial]) -> List<Text> {
@@ -235,7 +235,8 @@ fn notes(plan: Plan, trials: [Trial]) -> List<Text> {
     found.push("had the terminal's echo on, so it was switched off before typing.")
   }
 
-  if trials.map(trial => trial.read_lag).max() is some(lag) and lag > notable_read_lag {
+  spells = trials.map(trial => trial.own_work.longest_spell)
+  if spells.max() is some(lag) and lag > notable_spell {
     found.push(
       "kept the tool from reading for up to {milliseconds(lag.micros())}, which adds to delays."
     )

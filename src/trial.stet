@@ -1,22 +1,21 @@
 // Runs a build once, and types a plan's keys at it.
 import unix { SignalKind }
-import ./ledger { Delays, KeyResult, Ledger }
+import ./ledger { KeyResult, Ledger }
 import ./plan { Key, Plan }
 import ./pty { Pty, Received }
 import ./screen { Emulator, Screen, redraws }
-import ./workload { Spell, Workload }
+import ./workload { OwnWork, Spell, Workload }
 
 pub data Trial {
   results: List<KeyResult>,  // One for each of the plan's keys.
   had_echo_on: Bool = false,
-  read_lag: Duration = 0s,  // The longest that judging some output kept the tool from reading more.
-  early_end: Text? = none,  // How the build ended, if that left keys unanswered.
+  own_work: OwnWork = OwnWork {},
+  early_end: Text? = none,    // How the build ended, if that left keys unanswered.
   crash: SignalKind? = none,  // What it died of, if it crashed before the tool hung up.
 }
 
-// Returns the trial with each delay as short as it may really have been.
 pub fn Trial.without_own_work(self) -> Trial {
-  Trial { ..self, results: @results.map(key => key.without_own_work()) }
+  Trial { ..self, results: @own_work.taken_off(@results), own_work: OwnWork {} }
 }
 
 pub data NotReady { why: Text, screen: Text }
@@ -26,7 +25,6 @@ type Session {
   pty: Pty,
   emulator: Emulator,
   screen: Screen,
-  read_lag: Duration = 0s,
   workload: Workload = Workload.new(),
   // How much input there was with no key typed, with one, and so on.
   input_sizes: List<Size> = [0],
@@ -62,29 +60,12 @@ pub fn run(command: [Text], plan: Plan) -> Trial {
   had_echo_on = session.pty.had_echo_on
   ending = (take session.pty).stop()
   Trial {
-    results: with_own_work(ledger.results, plan.keys, session.workload),
+    own_work: session.workload.sum_up(plan.keys, ledger.results),
+    results: ledger.results,
     had_echo_on,
-    read_lag: session.read_lag,
     early_end: if is_complete { none } else { ending.text },
     crash: ending.crash,
   }
-}
-
-fn with_own_work(
-  take results: List<KeyResult>,
-  keys: [Key],
-  workload: Workload,
-) -> List<KeyResult> {
-  for index, edit each in results {
-    delays = each.outcome.delays() else continue
-    due = keys[index].due
-    each.own_work = Delays {
-      first_response: workload.share_of(due, due + delays.first_response),
-      completed: workload.share_of(due, due + delays.completed),
-    }
-  }
-
-  results
 }
 
 type Startup = done | timed_out | closed
@@ -97,7 +78,7 @@ fn Session.wait_until_ready(edit self, plan: Plan) -> Startup {
 
     output = @pty.receive(left)?.output else return :closed
     for piece in redraws(output) { @screen = @emulator.draw(piece) else continue }
-    @pty.send(@emulator.take_replies())
+    _ = @answer_queries()
     if not output.is_empty() and plan.ready.is_on(@screen) { return :done }
   }
 }
@@ -183,15 +164,17 @@ fn Session.type_keys(edit self, edit ledger: Ledger, plan: Plan) -> Bool {
       ledger.note_output(now, piece.size, @emulator.draw(piece))
     }
 
-    replies = @emulator.take_replies()
-    @pty.send(replies)
+    had_query = @answer_queries()
     end = time_since(start)
-    @read_lag = max(@read_lag, end - now)
-    if not output.is_empty() {
-      had_query = not replies.is_empty()
-      @workload.add(Spell { start: now, end, output_size: output.size, was_waiting, had_query })
-    }
+    @workload.add(Spell { start: now, end, output_size: output.size, was_waiting, had_query })
   }
+}
+
+// Returns whether the build had asked its terminal anything.
+fn Session.answer_queries(edit self) -> Bool {
+  replies = @emulator.take_replies()
+  @pty.send(replies)
+  not replies.is_empty()
 }
 
 // Types the keys that have come due. `typed_at` has the time of each key that has been typed.

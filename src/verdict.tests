@@ -1,4 +1,5 @@
 import random
+import ./ledger { Delays }
 import ./samples { answered, open_and_scroll, plan_with, slower_by, steady, trials_of, trials_with }
 
 // Returns the verdict, and the measures that differ.
@@ -233,7 +234,7 @@ test "just a fifth of the baseline's trials is set aside, rounded down" {
 fn hindered(delay: Duration, own_work: Duration) -> List<Trial> {
   trials_with(trial => {
     trial.results[0] = answered(delay)
-    trial.results[0].own_work.completed = own_work
+    trial.own_work.shares[0] = Delays { first_response: 0ms, completed: own_work }
   })
 }
 

@@ -39,9 +39,10 @@ test "nothing else is a failure" {
 
 test "nor is a delay that may be the tool's own work" {
   plan = plan_with(each("", "allow 1s\nbudget completed max 100us"))
-  hindered = KeyResult { ..key(150), own_work: Delays { first_response: 50us, completed: 50us } }
-  expect steadily(plan, key(100), hindered) is none
-  expect steadily(plan, key(100), KeyResult { ..hindered, outcome: key(151).outcome }) is not none
+  micros = each(150, 151)
+  var round = round_of(plan, key(100), key(micros))
+  round.candidate.own_work.shares[1] = Delays { first_response: 50us, completed: 50us }
+  expect (first_clear(plan, 100, _ => round) is none) == (micros == 150)
 }
 
 test "each row goes by its own action's lines, and by all the keys of that name" {

@@ -1,10 +1,12 @@
 // Says how much of a delay may be the tool's own work. While it judges some output, it can't read
 // more, answer a query or type the next key.
+import ./ledger { Delays, KeyResult }
+import ./plan { Key }
 
 // The kernel hands over 4 KB at a time, and soon makes a build wait if nobody takes it.
 const max_unread_output = 4000
 
-// The work on what one read found. Times are counted from when the build was ready.
+// The work that follows one read. Times are counted from when the build was ready.
 pub data Spell {
   start: Duration,
   end: Duration,
@@ -22,12 +24,15 @@ fn Spell.may_hold_up_build(self, next: Spell) -> Bool {
 // `held_before` is the length of the earlier spells that may have held up the build.
 data Entry { spell: Spell, held_before: Duration }
 
-pub type Workload { entries: List<Entry> = [] }
+pub type Workload { entries: List<Entry> = [], longest_spell: Duration = 0s }
 
 pub fn Workload.new() -> Workload { Workload {} }
 
 // Spells have to be added in order.
 pub fn Workload.add(edit self, spell: Spell) {
+  @longest_spell = max(@longest_spell, spell.end - spell.start)
+  if spell.output_size == 0 { return }  // There was nothing to judge.
+
   var held_before = 0s
   if @entries.last() is some(last) {
     held_before = last.held_before
@@ -38,7 +43,7 @@ pub fn Workload.add(edit self, spell: Spell) {
 }
 
 // Returns the most that the work can have added to a delay that runs between these times.
-pub fn Workload.share_of(self, due: Duration, read_at: Duration) -> Duration {
+fn Workload.share_of(self, due: Duration, read_at: Duration) -> Duration {
   from = @entries.partition_point(entry => entry.spell.end <= due)
   to = @entries.partition_point(entry => entry.spell.start < read_at)
   if from >= to { return 0s }
@@ -54,4 +59,38 @@ pub fn Workload.share_of(self, due: Duration, read_at: Duration) -> Duration {
 
 fn Spell.time_within(self, from: Duration, to: Duration) -> Duration {
   min(@end, to) - max(@start, from)
+}
+
+// What's kept of the work once a trial is over.
+pub data OwnWork {
+  longest_spell: Duration = 0s,
+  // The most that it can have added to a key's delays, by the key's index, if that's anything.
+  shares: Map<Size, Delays> = Map(),
+}
+
+pub fn Workload.sum_up(self, keys: [Key], results: [KeyResult]) -> OwnWork {
+  var shares = Map<Size, Delays>()
+  for index, key in keys {
+    delays = results[index].outcome.delays() else continue
+    share = Delays {
+      first_response: @share_of(key.due, key.due + delays.first_response),
+      completed: @share_of(key.due, key.due + delays.completed),
+    }
+
+    if share != Delays { first_response: 0s, completed: 0s } { shares[index] = share }
+  }
+
+  OwnWork { longest_spell: @longest_spell, shares }
+}
+
+// Returns the results with each delay as short as it may really have been.
+pub fn OwnWork.taken_off(self, take results: List<KeyResult>) -> List<KeyResult> {
+  for index, share in @shares {
+    if edit results[index].outcome is :answered(delays) | :merged(delays) {
+      delays.first_response -= share.first_response
+      delays.completed -= share.completed
+    }
+  }
+
+  results
 }

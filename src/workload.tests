@@ -1,3 +1,5 @@
+import ./samples { answered, plan_with }
+
 // Returns a spell between these milliseconds, on a little output that the tool had to wait for.
 fn spell(start: Int, end: Int) -> Spell {
   Spell { start: start * 1ms, end: end * 1ms, output_size: 6, was_waiting: false, had_query: false }
@@ -5,10 +7,14 @@ fn spell(start: Int, end: Int) -> Spell {
 
 fn waiting(start: Int, end: Int) -> Spell { Spell { ..spell(start, end), was_waiting: true } }
 
-fn share(spells: [Spell], due: Int, read_at: Int) -> Int {
+fn workload_of(spells: [Spell]) -> Workload {
   var workload = Workload.new()
   for each in spells { workload.add(each) }
-  workload.share_of(due * 1ms, read_at * 1ms).ms()
+  workload
+}
+
+fn share(spells: [Spell], due: Int, read_at: Int) -> Int {
+  workload_of(spells).share_of(due * 1ms, read_at * 1ms).ms()
 }
 
 test "a change that's drawn in one write has none of the tool's work in its delay" {
@@ -27,6 +33,26 @@ test "work that a build draws straight through is only in the delay at its ends"
   expect share(steady.map(each => Spell { ..each, output_size: 4095 }), 5, 90) == 85
   expect share(steady.map(each => Spell { ..each, had_query: true }), 5, 90) == 85
   expect share(steady.map(each => Spell { ..each, was_waiting: false }), 5, 90) == 85
+}
+
+test "a read that found nothing is in no delay, but may be the longest spell" {
+  spells = [spell(10, 12), Spell { ..spell(20, 50), output_size: 0 }, spell(60, 61)]
+  expect share(spells, 0, 60) == 2
+  expect workload_of(spells).sum_up([], []).longest_spell == 30ms
+}
+
+test "each finished key has its own share taken off each of its delays" {
+  // They're due at 100, 200, 300 and 400 ms.
+  keys = plan_with("pause 100ms", ["", "", "", ""]).keys
+  merged = KeyResult { outcome: :merged(Delays { first_response: 9ms, completed: 9ms }) }
+  results = [answered(20ms, 5ms), KeyResult {}, merged, answered(7ms)]
+  spells = [spell(99, 101), spell(105, 109), spell(201, 205), spell(302, 304), spell(407, 409)]
+  expect workload_of(spells).sum_up(keys, results).taken_off(results) == [
+    answered(15ms, 4ms),
+    KeyResult {},
+    KeyResult { outcome: :merged(Delays { first_response: 7ms, completed: 7ms }) },
+    answered(7ms),
+  ]
 }
 
 data Step { gap: u8, length: u8, is_large: Bool, was_waiting: Bool, had_query: Bool }
