@@ -2,8 +2,9 @@
 import error
 import ./builds { Both, Build }
 import ./plan { Plan }
+import ./rows { Row }
 import ./trial { NotReady, Trial }
-import ./verdict { Row, Verdict, judge }
+import ./verdict { Verdict, judge }
 import ./watch { Watch }
 
 pub data BuildFailed { build: Build, why: Text, screen: Text = "" }

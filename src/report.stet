@@ -1,15 +1,17 @@
 // Words the results for a person.
 import printf
 import unicode
+import ./budget { BudgetVerdict }
 import ./builds { Both, Build }
 import ./ledger { KeyResult }
 import ./plan { Plan }
 import ./pty { crash_signals }
 import ./resample { Estimate }
+import ./rows { Row }
 import ./summary { Percent, Quantity, percentile, tally }
-import ./tolerance { Allowance, BudgetVerdict }
+import ./tolerance { Allowance }
 import ./trial { Trial }
-import ./verdict { Row, Verdict, most_with_unanswered_keys, unanswered_actions }
+import ./verdict { Verdict, most_with_unanswered_keys, unanswered_actions }
 
 table Column | percent: Percent {
   p50        | 50
