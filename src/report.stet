@@ -37,9 +37,10 @@ pub fn text(
   stop_line: Text?,
 ) -> Text {
   timeout = plan.settings.timeout
+  pooled = trials.map(build => pool_keys(plan, build))
   var report = ""
   for action in 0..plan.actions.size {
-    keys = trials.map(build => all_keys(plan, build, action))
+    keys = pooled.map(build => build[action])
     report.add("== {action_name(plan, action)} ==\n{counts(keys)}\n{percentiles(keys, timeout)}\n")
     own_rows = rows.filter(row => row.action == action)
     report.add("{differences(own_rows, timeout)}\n")
@@ -48,7 +49,9 @@ pub fn text(
   }
 
   for build in Build.all {
-    for note in notes(plan, trials.of(build)) { report.add("The {build.name} {note}\n") }
+    for note in notes(plan, trials.of(build), pooled.of(build)) {
+      report.add("The {build.name} {note}\n")
+    }
   }
 
   if most_with_unanswered_keys(trials.candidate) is some(count) {
@@ -56,7 +59,7 @@ pub fn text(
     report.add("The candidate left a key unanswered in {count} of {total} trials.\n")
   }
 
-  report.add(lateness(trials))
+  report.add(lateness(pooled))
   if stop_line is some(line) { report.add("{line}\n") }
   report.add("{verdict.text}\n")
   if verdict is :no_baseline {
@@ -90,8 +93,14 @@ fn action_name(plan: Plan, action: Size) -> Text {
   printf.replace_control_chars(plan.actions[action])
 }
 
-fn all_keys(plan: Plan, trials: [Trial], action: Size) -> List<KeyResult> {
-  trials.flat_map(trial => summary.of_action(plan, trial, action))
+// Returns each action's keys, from all of these trials.
+fn pool_keys(plan: Plan, trials: [Trial]) -> List<List<KeyResult>> {
+  var pooled = List.filled(plan.actions.size, List<KeyResult>())
+  for trial in trials {
+    for action, keys in trial.by_action(plan) { pooled[action].extend(keys) }
+  }
+
+  pooled
 }
 
 fn counts(keys: Both<List<KeyResult>>) -> Text {
@@ -217,7 +226,7 @@ fn milliseconds(micros: Int) -> Text { "{(F64(micros) / 1000.0).to_fixed(2)}ms" 
 const notable_spell = 10ms
 
 // Returns what a reader should know before trusting one build's numbers.
-fn notes(plan: Plan, trials: [Trial]) -> List<Text> {
+fn notes(plan: Plan, trials: [Trial], pooled: [List<KeyResult>]) -> List<Text> {
   var found = List<Text>()
   for signal in crash_signals {
     count = trials.count(trial => trial.crash == signal)
@@ -244,8 +253,7 @@ fn notes(plan: Plan, trials: [Trial]) -> List<Text> {
     )
   }
 
-  for action in 0..plan.actions.size {
-    keys = all_keys(plan, trials, action)
+  for action, keys in pooled {
     count = keys.count(key => key.was_on_screen and key.outcome is not :answered(_))
     if count > 0 {
       found.push(
@@ -259,11 +267,14 @@ fn notes(plan: Plan, trials: [Trial]) -> List<Text> {
 }
 
 // The tool's own slowness is part of every delay, so say how much there was.
-fn lateness(trials: Both<List<Trial>>) -> Text {
-  results = (trials.baseline + trials.candidate).flat_map(trial => trial.results)
+fn lateness(pooled: Both<List<List<KeyResult>>>) -> Text {
   var late = List<Int?>()
-  for result in results {
-    if result.lateness is some(time) { late.push(time.micros()) }
+  for build in Build.all {
+    for keys in pooled.of(build) {
+      for key in keys {
+        if key.lateness is some(time) { late.push(time.micros()) }
+      }
+    }
   }
 
   if late.is_empty() { return "No key was typed.\n" }

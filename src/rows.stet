@@ -8,7 +8,7 @@ import ./resample {
   Difference, Estimate, Finding, candidate_lead, estimate_change, find_differences, is_supported,
   lead_over,
 }
-import ./summary { of_action, percentile }
+import ./summary { percentile }
 import ./tolerance { Allowance, Amount, Excuse }
 import ./trial { Trial }
 
@@ -54,8 +54,8 @@ spec fn Row.owns_up_to(self, baseline: [Int?], candidate: [Int?]) -> Bool {
 }
 
 pub spec fn Row.is_candidates_doing(self, plan: Plan, trials: Both<List<Trial>>) -> Bool {
-  baseline = measure_trials(plan, trials.baseline, @action, @measure)
-  least = measure_trials(plan, without_own_work(trials.candidate), @action, @measure)
+  baseline = values_of(plan, trials.baseline, @action, @measure)
+  least = values_of(plan, without_own_work(trials.candidate), @action, @measure)
   if @is_slowdown() { lead_over(least, raised(baseline, @allowance)) > 0 }
 }
 
@@ -73,22 +73,26 @@ data Series {
   budget: Amount?,
 }
 
-// Whether the values are this measure of this action, in each of these trials.
-spec fn is_measured(
-  values: [Int?],
-  plan: Plan,
-  trials: [Trial],
-  action: Size,
-  measure: Measure,
-) -> Bool {
-  values.size == trials.size
-    and every index, trial in trials { values[index] == measure.of(of_action(plan, trial, action)) }
+// This measure of this action, in each of these trials.
+pub spec fn values_of(plan: Plan, trials: [Trial], action: Size, measure: Measure) -> [Int?] {
+  trials.map(trial => measure.of(trial.by_action(plan)[action]))
 }
 
-pub fn measure_trials(plan: Plan, trials: [Trial], action: Size, measure: Measure) -> List<Int?> {
-  claim is_measured(result, plan, trials, action, measure)
+// Returns each row's value in each of the trials.
+fn measure_trials(plan: Plan, trials: [Trial]) -> List<List<Int?>> {
+  claim result.size == plan.actions.size * Measure.all.size
+  claim every index, values in result {
+    values
+      == values_of(plan, trials, index / Measure.all.size, Measure.all[index % Measure.all.size])
+  }
 
-  trials.map(trial => measure.of(of_action(plan, trial, action)))
+  by_trial = trials.map(trial => {
+    trial.by_action(plan).map(keys => Measure.all.map(measure => measure.of(keys)))
+  })
+
+  List.filled_by(plan.actions.size * Measure.all.size, index => {
+    by_trial.map(actions => actions[index / Measure.all.size][index % Measure.all.size])
+  })
 }
 
 fn without_own_work(trials: [Trial]) -> List<Trial> {
@@ -104,8 +108,8 @@ pub fn compare(plan: Plan, trials: Both<List<Trial>>) -> List<Row> {
 
   // Each is worked out from its own action and measure, with each build on its own side.
   claim every row in result {
-    baseline = measure_trials(plan, trials.baseline, row.action, row.measure)
-    candidate = measure_trials(plan, trials.candidate, row.action, row.measure)
+    baseline = values_of(plan, trials.baseline, row.action, row.measure)
+    candidate = values_of(plan, trials.candidate, row.action, row.measure)
     row.medians.baseline == percentile(baseline, 50)
       and row.medians.candidate == percentile(candidate, 50)
       and is_supported(row.difference, row.p_value, baseline, candidate)
@@ -121,21 +125,22 @@ pub fn compare(plan: Plan, trials: Both<List<Trial>>) -> List<Row> {
       and row.is_fairly_excused()
       and if row.budget is some(check) {
         check.is_right_for(
-          measure_trials(plan, trials.candidate, row.action, row.measure),
-          measure_trials(plan, without_own_work(trials.candidate), row.action, row.measure),
+          values_of(plan, trials.candidate, row.action, row.measure),
+          values_of(plan, without_own_work(trials.candidate), row.action, row.measure),
         )
       }
   }
 
-  unhindered = without_own_work(trials.candidate)
+  measured = trials.map(build => measure_trials(plan, build))
+  unhindered = measure_trials(plan, without_own_work(trials.candidate))
   series = List.filled_by(plan.actions.size * Measure.all.size, index => {
     action = index / Measure.all.size
     measure = Measure.all[index % Measure.all.size]
     Series {
       action,
       measure,
-      values: trials.map(build => measure_trials(plan, build, action, measure)),
-      least: measure_trials(plan, unhindered, action, measure),
+      values: measured.map(build => build[index]),
+      least: unhindered[index],
       allowance: plan.tolerances.allowance(action, measure),
       budget: plan.tolerances.budget(action, measure),
     }

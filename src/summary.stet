@@ -1,7 +1,5 @@
 // Sums up the keys of one action.
 import ./ledger { KeyResult }
-import ./plan { Plan }
-import ./trial { Trial }
 
 pub type Percent = Int where 1 <= it <= 100
 
@@ -73,20 +71,4 @@ pub fn Quantity.of(self, key: KeyResult) -> Int? {
 
 pub fn Quantity.percentile(self, keys: [KeyResult], percent: Percent) -> Int? {
   percentile(keys.map(key => @of(key)), percent)
-}
-
-// Returns the results of one action's keys.
-pub fn of_action(plan: Plan, trial: Trial, action: Size) -> List<KeyResult> {
-  require trial.results.size == plan.keys.size
-  claim result
-    == range_list(0, plan.keys.size)
-      .filter(index => plan.keys[index].action == action)
-      .map(index => trial.results[index])
-
-  var results = List<KeyResult>()
-  for index, key in plan.keys {
-    if key.action == action { results.push(trial.results[index]) }
-  }
-
-  results
 }

@@ -3,8 +3,7 @@ import ./builds { Both }
 import ./measure { Measure }
 import ./outliers { is_plain_slowdown }
 import ./plan { Plan }
-import ./rows { Row, compare, measure_trials }
-import ./summary { of_action }
+import ./rows { Row, compare, values_of }
 import ./tolerance { Allowance }
 import ./trial { Trial }
 
@@ -57,26 +56,17 @@ pub fn unanswered_actions(plan: Plan, trials: [Trial]) -> List<Size> {
     result.has(action) != has_delays(plan, trials, action)
   }
 
+  blanks = trials.map(trial => {
+    trial.by_action(plan).map(keys => keys.all(key => key.outcome is :unanswered))
+  })
+
+  // Of two middle trials, the median is the one with fewer unanswered keys, as in a row.
   var actions = List<Size>()
   for action in 0..plan.actions.size {
-    if is_unanswered(plan, trials, action) { actions.push(action) }
+    if 2 * blanks.count(is_blank => is_blank[action]) > trials.size { actions.push(action) }
   }
 
   actions
-}
-
-// Of two middle trials, the median is the one with fewer unanswered keys, as in a row.
-fn is_unanswered(plan: Plan, trials: [Trial], action: Size) -> Bool {
-  claim result != has_delays(plan, trials, action)
-
-  var blank = 0
-  for at, trial in trials {
-    invariant blank == at - count_with_delays(plan, trials[..at], action)
-
-    if of_action(plan, trial, action).all(key => key.outcome is :unanswered) { blank += 1 }
-  }
-
-  2 * blank > trials.size
 }
 
 // Whether at least half of the trials finished one of the action's keys.
@@ -85,7 +75,7 @@ spec fn has_delays(plan: Plan, trials: [Trial], action: Size) -> Bool {
 }
 
 spec fn count_with_delays(plan: Plan, trials: [Trial], action: Size) -> Int {
-  trials.count(trial => of_action(plan, trial, action).any(key => key.outcome is not :unanswered))
+  trials.count(trial => trial.by_action(plan)[action].any(key => key.outcome is not :unanswered))
 }
 
 // Returns how many of the trials left a key unanswered, in whichever actions, if over half did.
@@ -167,7 +157,7 @@ pub fn judge(plan: Plan, trials: Both<List<Trial>>) -> (List<Row>, Verdict) {
   // In a pass, at least half of the candidate's trials kept to each budget.
   claim every row in result.0 {
     if passes and plan.tolerances.budget(row.action, row.measure) is some(budget) {
-      values = measure_trials(plan, trials.candidate, row.action, row.measure)
+      values = values_of(plan, trials.candidate, row.action, row.measure)
       2 * values.count(value => value is some(n) and n <= budget) >= values.size
     }
   }
@@ -199,8 +189,8 @@ pub fn judge(plan: Plan, trials: Both<List<Trial>>) -> (List<Row>, Verdict) {
   claim every row in result.0 {
     if passes and row.measure.is_time {
       not is_plain_slowdown(
-        measure_trials(plan, trials.baseline, row.action, row.measure),
-        measure_trials(plan, trials.candidate, row.action, row.measure),
+        values_of(plan, trials.baseline, row.action, row.measure),
+        values_of(plan, trials.candidate, row.action, row.measure),
         plan.tolerances.allowance(row.action, row.measure) else Allowance {},
       )
     }

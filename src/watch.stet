@@ -6,7 +6,6 @@
 import ./builds { Both }
 import ./coin
 import ./lead { Standings, chance_of }
-import ./ledger { KeyResult }
 import ./measure { Measure }
 import ./plan { Plan }
 import ./tolerance { Allowance, Amount, is_within }
@@ -46,7 +45,7 @@ pub fn Watch.new(plan: Plan) -> Watch {
 pub fn Watch.add(edit self, plan: Plan, round: Both<Trial>) {
   // The tool's own work can't fail a candidate, so it can't stop a run either.
   judged = Both { ..round, candidate: round.candidate.without_own_work() }
-  keys = judged.map(trial => by_action(plan, trial))
+  keys = judged.map(trial => trial.by_action(plan))
   for edit row in @rows {
     row.add(keys.map(build => row.measure.of(build[row.action])))
   }
@@ -60,13 +59,6 @@ fn WatchedRow.add(edit self, values: Both<Int?>) {
   }
 
   if @budget is some(budget) and not is_within(values.candidate, budget) { @trials_over += 1 }
-}
-
-// Returns the results of each action's keys, in one pass however many actions there are.
-fn by_action(plan: Plan, trial: Trial) -> List<List<KeyResult>> {
-  var actions = List.filled(plan.actions.size, List<KeyResult>())
-  for index, key in plan.keys { actions[key.action].push(trial.results[index]) }
-  actions
 }
 
 pub fn Watch.is_clear_failure(self) -> Bool {

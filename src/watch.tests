@@ -1,5 +1,5 @@
 import random
-import ./ledger { Delays }
+import ./ledger { Delays, KeyResult }
 import ./plan { Key, parse }
 import ./samples { key, plan_with, round_of }
 import ./verdict { Verdict, judge }
