@@ -7,7 +7,7 @@ import ./ledger { KeyResult }
 import ./plan { Plan }
 import ./pty { crash_signals }
 import ./resample { Estimate }
-import ./rows { Row }
+import ./rows { Row, RowVerdict }
 import ./summary { Percent, Quantity, percentile, tally }
 import ./tolerance { Allowance }
 import ./trial { Trial }
@@ -144,24 +144,22 @@ fn differences(rows: [Row], timeout: Duration) -> Text {
       row.change.map(change => signed(change.value, is_time)) else "-",
       row.change.map(change => interval(change, is_time)) else "-",
       if row.p_value < 0.001 { "<0.001" } else { row.p_value.to_fixed(3) },
-      judgment(row),
+      judgment(row.verdict, is_time),
     ])
   }
 
   unicode.format_table(cells, [:left, :right, :right, :right, :right, :right, :left])
 }
 
-fn judgment(row: Row) -> Str {
-  match row.difference {
-    :higher => match row.excuse {
-      none => if row.measure.is_time { "SLOWER" } else { "MORE" }
-      some(:allowed) => "allowed"
-      some(:unclear | :own_work) => "can't tell"
-    }
-    :lower => if row.measure.is_time { "faster" } else { "fewer" }
-    :noise => if row.is_unmeasured() or row.may_hide_slowdown { "can't tell" } else { "noise" }
-    :too_few_trials => "can't tell"
-  }
+table judgment(verdict: RowVerdict, is_time: Bool) -> Str {
+  :slower                        | true                  => "SLOWER"
+  :slower or :more_bytes         | _                     => "MORE"
+  :allowed                       | _                     => "allowed"
+  :lower                         | true                  => "faster"
+  :lower                         | false                 => "fewer"
+  :noise                         | _                     => "noise"
+  :unclear_slowdown or :own_work or :hidden_slowdown | _ => "can't tell"
+  :unmeasured or :too_few_trials | _                     => "can't tell"
 }
 
 fn allowances(rows: [Row]) -> Text {

@@ -62,34 +62,36 @@ test "allowances and budgets agree with a plain model" {
 
     before = model_findings(baseline, candidate)
     after = model_findings(raised, candidate)
-    expect rows.map(row => (row.difference, row.p_value))
+    expect rows.map(row => (row.verdict.found, row.p_value))
       == before.map(found => (found.difference, found.p_value))
 
     for action, (micros, percent, budget) in amounts {
       at = 6 * action + 2
       median = middle(candidate[action])
-      excuse: Excuse? = if before[at].difference != :higher or micros + percent == 0 {
+      expected: RowVerdict? = if before[at].difference != :higher {
         none
+      } else if micros + percent == 0 {
+        :slower
       } else if after[at].difference == :higher {
-        seen.add("slower")
-        none
+        seen.add("slower beyond an allowance")
+        :slower
       } else if median < never_answered and median <= middle(raised[action]) {
         :allowed
       } else {
-        :unclear
+        :unclear_slowdown
       }
 
       over = candidate[action].count(value => (value else never_answered) > budget)
       standing = if median <= budget { "met" } else if over == 10 { "over" } else { "unclear" }
-      expect rows[at].excuse == excuse
+      if expected is some(verdict) { expect rows[at].verdict == verdict }
       expect rows[at].budget is some(check)
         and check.trials_over == over
         and check.verdict.name == standing
-      seen.extend(["budget {standing}", excuse?.name else "no excuse"])
+      seen.extend(["budget {standing}", expected?.name else "not higher"])
     }
   }
 
-  expect seen.size == 7
+  expect seen.size == 8
 }
 
 test "another row's allowance can't excuse a row whose own is zero" {

@@ -56,16 +56,13 @@ pub fn Allowance.added_to(self, baseline: Int?) -> Int? {
   Int(min(longest, i128(Int.max_value())))
 }
 
-// What becomes of a slowdown that no longer stands out once its allowance is added, or else once
-// the tool's own work is taken off too.
-pub type Excuse = allowed | unclear | own_work
-
-pub fn Allowance.excuse(self, medians: Both<Int?>) -> Excuse {
-  claim result == if @covers(medians.candidate, medians.baseline) { :allowed } else { :unclear }
+// Whether the candidate's median trial is within the allowance.
+pub fn Allowance.admits(self, medians: Both<Int?>) -> Bool {
+  claim result == @covers(medians.candidate, medians.baseline)
 
   // If the baseline's delay is past the timeout, any that's known is shorter.
   longest = @added_to(medians.baseline) else Int.max_value()
-  if is_within(medians.candidate, longest) { :allowed } else { :unclear }
+  is_within(medians.candidate, longest)
 }
 
 // A value of none is a delay that falls on an unanswered key, which is beyond every limit.

@@ -7,6 +7,6 @@ test "a percentage is rounded down to a microsecond, and the larger amount appli
 test "the largest allowance covers any delay that's known, and no other" {
   largest = Allowance { micros: Int.max_value(), percent: Int.max_value() }
   baseline: Int? = each(some(0), some(1 << 60), none)
-  expect largest.excuse(Both { baseline, candidate: 1 << 60 }) == :allowed
-  expect largest.excuse(Both { baseline, candidate: none }) == :unclear
+  expect largest.admits(Both { baseline, candidate: 1 << 60 })
+  expect not largest.admits(Both { baseline, candidate: none })
 }

@@ -3,7 +3,7 @@ import ./builds { Both }
 import ./measure { Measure }
 import ./outliers { is_plain_slowdown }
 import ./plan { Plan }
-import ./rows { Row, compare, values_of }
+import ./rows { Row, are_past_timeout, compare }
 import ./tolerance { Allowance }
 import ./trial { Trial }
 
@@ -38,13 +38,13 @@ const hidden_slowdown_text = "Can't tell whether the baseline's slowest trials h
 // the run.
 pub fn Verdict.lists(self, row: Row) -> Bool {
   match self {
-    :slower => row.is_slowdown()
+    :slower => row.verdict is :slower
     :over_budget => row.budget?.verdict == :over
-    :own_work => row.excuse == :own_work or row.budget?.verdict == :own_work
-    :hidden_slowdown => row.may_hide_slowdown
-    :unclear_slowdown => row.excuse == :unclear
+    :own_work => row.verdict is :own_work or row.budget?.verdict == :own_work
+    :hidden_slowdown => row.verdict is :hidden_slowdown
+    :unclear_slowdown => row.verdict is :unclear_slowdown
     :unclear_budget => row.budget?.verdict == :unclear
-    :allowed => row.excuse == :allowed
+    :allowed => row.verdict is :allowed
     :no_slowdown | :crashed | :ended_early | :unmeasured => false
     :no_baseline | :too_few_trials | :dropped_keys => false
   }
@@ -88,24 +88,21 @@ pub fn most_with_unanswered_keys(trials: [Trial]) -> Size? {
 }
 
 fn decide(plan: Plan, rows: [Row], trials: Both<List<Trial>>) -> Verdict {
-  claim (result is :slower) == rows.any(
-    row => row.measure is not :bytes and row.difference is :higher and row.excuse is none
-  )
-
+  claim (result is :slower) == rows.any(row => row.verdict is :slower)
   claim (result.exit_code == 1)
     == (result is :slower or rows.any(row => row.budget?.verdict == :over))
 
   // In a pass, every budget is met and every excused slowdown is allowed, and the verdict admits
   // it.
   claim if result.exit_code == 0 {
-    rows.all(row => row.excuse is none | some(:allowed))
+    rows.all(row => row.verdict is not :unclear_slowdown | :own_work)
       and rows.all(row => row.budget is none or row.budget?.verdict == :met)
-      and (result is :allowed) == rows.any(row => row.excuse is not none)
+      and (result is :allowed) == rows.any(row => row.verdict is :allowed)
   }
 
   // Missing evidence is never a pass.
   claim if result.exit_code == 0 {
-    rows.all(row => row.difference is not :too_few_trials and not row.may_hide_slowdown)
+    rows.all(row => row.verdict is not :too_few_trials | :hidden_slowdown)
       and rows.all(row => row.medians.baseline is not none or row.medians.candidate is not none)
       and trials.baseline.all(trial => trial.early_end is none and trial.crash is none)
       and trials.candidate.all(trial => trial.early_end is none and trial.crash is none)
@@ -120,13 +117,13 @@ fn decide(plan: Plan, rows: [Row], trials: Both<List<Trial>>) -> Verdict {
     2 * count_flawless(trials.candidate) >= trials.candidate.size
   }
 
-  if rows.any(row => row.is_slowdown()) { return :slower }
+  if rows.any(row => row.verdict is :slower) { return :slower }
   if rows.any(row => Verdict.over_budget.lists(row)) { return :over_budget }
   if crashed(trials.baseline) or crashed(trials.candidate) { return :crashed }
   if ended_early(trials.baseline) or ended_early(trials.candidate) { return :ended_early }
-  if rows.any(row => row.is_unmeasured()) { return :unmeasured }
+  if rows.any(row => are_past_timeout(row.medians)) { return :unmeasured }
   if not unanswered_actions(plan, trials.baseline).is_empty() { return :no_baseline }
-  if rows.any(row => row.difference is :too_few_trials) { return :too_few_trials }
+  if rows.any(row => row.verdict is :too_few_trials) { return :too_few_trials }
   if most_with_unanswered_keys(trials.candidate) is not none { return :dropped_keys }
   if rows.any(row => Verdict.own_work.lists(row)) { return :own_work }
   if rows.any(row => Verdict.hidden_slowdown.lists(row)) { return :hidden_slowdown }
@@ -157,14 +154,14 @@ pub fn judge(plan: Plan, trials: Both<List<Trial>>) -> (List<Row>, Verdict) {
   // In a pass, at least half of the candidate's trials kept to each budget.
   claim every row in result.0 {
     if passes and plan.tolerances.budget(row.action, row.measure) is some(budget) {
-      values = values_of(plan, trials.candidate, row.action, row.measure)
+      values = row.values_in(plan, trials.candidate)
       2 * values.count(value => value is some(n) and n <= budget) >= values.size
     }
   }
 
   // Any real slowdown is in a delay, and the candidate's median is known and within the allowance.
   claim every row in result.0 {
-    if passes and row.measure is not :bytes and row.difference is :higher {
+    if passes and row.measure is not :bytes and row.verdict.found is :higher {
       row.measure is not :unanswered
         and plan.tolerances.allowance(row.action, row.measure) is some(allowance)
         and allowance.covers(row.medians.candidate, row.medians.baseline)
@@ -173,7 +170,9 @@ pub fn judge(plan: Plan, trials: Both<List<Trial>>) -> (List<Row>, Verdict) {
 
   // The tool's own work can't make a slowdown: with that taken off, and the allowance added, the
   // candidate is still above the baseline in more pairs of trials than it's below.
-  claim every row in result.0 { row.is_candidates_doing(plan, trials) }
+  claim every row in result.0 {
+    if row.verdict is :slower { row.leads_without_own_work(plan, trials) }
+  }
 
   // No trial of a pass had a crash.
   claim if passes {
@@ -189,8 +188,8 @@ pub fn judge(plan: Plan, trials: Both<List<Trial>>) -> (List<Row>, Verdict) {
   claim every row in result.0 {
     if passes and row.measure.is_time {
       not is_plain_slowdown(
-        values_of(plan, trials.baseline, row.action, row.measure),
-        values_of(plan, trials.candidate, row.action, row.measure),
+        row.values_in(plan, trials.baseline),
+        row.values_in(plan, trials.candidate),
         plan.tolerances.allowance(row.action, row.measure) else Allowance {},
       )
     }

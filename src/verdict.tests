@@ -7,10 +7,10 @@ fn judged(baseline: List<Trial>, candidate: List<Trial>) -> (Verdict, List<Text>
   trials = Both { baseline, candidate }
   plan = open_and_scroll()
   rows = compare(plan, trials)
-  differing = rows.filter(row => row.difference is :higher | :lower)
+  differing = rows.filter(row => row.verdict.found is :higher | :lower)
   (
     decide(plan, rows, trials),
-    differing.map(row => "{row.action} {row.measure.name} {row.difference}"),
+    differing.map(row => "{row.action} {row.measure.name} {row.verdict.found}"),
   )
 }
 
@@ -156,7 +156,7 @@ test "the tool's own work in one action doesn't excuse a slowdown in another" {
 
   (rows, verdict) = judge(open_and_scroll(), Both { baseline: steady(), candidate })
   expect verdict == :slower
-  expect rows.filter(row => row.is_slowdown()).map(row => row.action) == [1]
+  expect rows.filter(row => row.verdict is :slower).map(row => row.action) == [1]
   expect rows.filter(row => Verdict.own_work.lists(row)).map(row => row.action) == [0, 0, 0]
 }
 
