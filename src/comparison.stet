@@ -2,15 +2,14 @@
 import error
 import ./builds { Both, Build }
 import ./plan { Plan }
-import ./rows { Row }
 import ./trial { NotReady, Trial }
-import ./verdict { Verdict, judge }
+import ./verdict { Judgment, judge }
 import ./watch { Watch }
 
 pub data BuildFailed { build: Build, why: Text, screen: Text = "" }
 
 // The trials that ran, and what they show.
-pub data Comparison { trials: Both<List<Trial>>, rows: List<Row>, verdict: Verdict }
+pub data Comparison { trials: Both<List<Trial>>, judgment: Judgment }
 
 // Runs `count` trials of each build, or with `fail_fast`, stops once the candidate has clearly
 // failed. `announce` is given each round's number before it begins.
@@ -40,7 +39,7 @@ pub fn run_trials(
     trial.run.calls.size == ran.baseline.size + ran.candidate.size
       and are_whole(ran.baseline, plan)
       and are_whole(ran.candidate, plan)
-      and identical((result.rows, result.verdict), judge(plan, ran))
+      and identical(result.judgment, judge(plan, ran))
   }
 
   // That's `count` trials each, unless `fail_fast` stopped the run. Then it isn't a pass, and has a
@@ -48,9 +47,9 @@ pub fn run_trials(
   claim if succeeds and ran.baseline.size != max(count, 0) {
     fail_fast
       and ran.baseline.size < count
-      and result.verdict.exit_code == 1
-      and result.verdict is :slower | :over_budget
-      and result.rows.any(row => result.verdict.lists(row))
+      and result.judgment.verdict().exit_code == 1
+      and result.judgment.verdict() is :slower | :over_budget
+      and result.judgment.names_a_failure()
   }
 
   var trials = Both { baseline: List<Trial>(), candidate: List<Trial>() }
@@ -66,17 +65,12 @@ pub fn run_trials(
     watching.add(plan, trials.map(build => build[round]))
     if watching.is_clear_failure() {
       // The watch only estimates what the report will say, so the report has the last word.
-      so_far = conclude(plan, trials)
-      if so_far.verdict.exit_code == 1 { return so_far }
+      judgment = judge(plan, trials)
+      if judgment.verdict().exit_code == 1 { return Comparison { trials, judgment } }
     }
   }
 
-  conclude(plan, trials)
-}
-
-fn conclude(plan: Plan, trials: Both<List<Trial>>) -> Comparison {
-  (rows, verdict) = judge(plan, trials)
-  Comparison { trials, rows, verdict }
+  Comparison { judgment: judge(plan, trials), trials }
 }
 
 spec fn are_whole(trials: [Trial], plan: Plan) -> Bool {

@@ -49,7 +49,7 @@ fn run(options: Options) -> u8 {
     candidate: command_words(:candidate, options.candidate),
   }
 
-  Comparison { trials, rows, verdict } = run_trials(
+  Comparison { trials, judgment } = run_trials(
     commands,
     schedule,
     options.trials,
@@ -64,10 +64,10 @@ fn run(options: Options) -> u8 {
     io.write_stdout(key_log.text(schedule, trials))
     if stopped is some(line) { io.print_error(line) }
   } else {
-    io.write_stdout(report.text(schedule, trials, rows, verdict, stopped))
+    io.write_stdout(report.text(schedule, trials, judgment, stopped))
   }
 
-  verdict.exit_code
+  judgment.verdict().exit_code
 }
 
 fn main() -> u8 {

@@ -11,7 +11,7 @@ import ./rows { Row, RowVerdict }
 import ./summary { Percent, Quantity, percentile, tally }
 import ./tolerance { Allowance }
 import ./trial { Trial }
-import ./verdict { Verdict, most_with_unanswered_keys, unanswered_actions }
+import ./verdict { Judgment, Reason }
 
 table Column | percent: Percent {
   p50        | 50
@@ -29,20 +29,14 @@ pub fn stopped(trials_run: Size, trials_asked: Int) -> Text? {
   }
 }
 
-pub fn text(
-  plan: Plan,
-  trials: Both<List<Trial>>,
-  rows: [Row],
-  verdict: Verdict,
-  stop_line: Text?,
-) -> Text {
+pub fn text(plan: Plan, trials: Both<List<Trial>>, judgment: Judgment, stop_line: Text?) -> Text {
   timeout = plan.settings.timeout
   pooled = trials.map(build => pool_keys(plan, build))
   var report = ""
   for action in 0..plan.actions.size {
     keys = pooled.map(build => build[action])
     report.add("== {action_name(plan, action)} ==\n{counts(keys)}\n{percentiles(keys, timeout)}\n")
-    own_rows = rows.filter(row => row.action == action)
+    own_rows = judgment.rows.filter(row => row.action == action)
     report.add("{differences(own_rows, timeout)}\n")
     report.add(allowances(own_rows))
     report.add(budgets(own_rows, trials.candidate.size, timeout))
@@ -54,34 +48,24 @@ pub fn text(
     }
   }
 
-  if most_with_unanswered_keys(trials.candidate) is some(count) {
-    total = trials.candidate.size
-    report.add("The candidate left a key unanswered in {count} of {total} trials.\n")
+  for reason in judgment.reasons {
+    if reason.note is some(line) { report.add("{line}\n") }
   }
 
   report.add(lateness(pooled))
   if stop_line is some(line) { report.add("{line}\n") }
-  report.add("{verdict.text}\n")
-  if verdict is :no_baseline {
-    for action in unanswered_actions(plan, trials.baseline) {
-      report.add("  {action_name(plan, action)}\n")
-    }
-  }
-
-  report.add(listed_rows(plan, rows, verdict))
-  for other in Verdict.all {
-    if other != verdict and rows.any(row => other.lists(row)) {
-      report.add("{other.text}\n{listed_rows(plan, rows, other)}")
-    }
+  for at, reason in judgment.reasons {
+    if at == 0 or not reason.rows.is_empty() { report.add(explanation(plan, reason)) }
   }
 
   report
 }
 
-// Returns a line for each action that has rows to list under this verdict.
-fn listed_rows(plan: Plan, rows: [Row], verdict: Verdict) -> Text {
-  var lines = ""
-  for group in rows.filter(row => verdict.lists(row)).chunks_by(row => row.action) {
+// Returns the verdict, and a line for each action that it's about.
+fn explanation(plan: Plan, reason: Reason) -> Text {
+  var lines = "{reason.verdict.text}\n"
+  for action in reason.actions { lines.add("  {action_name(plan, action)}\n") }
+  for group in reason.rows.chunks_by(row => row.action) {
     labels = group.map(row => row.measure.label)
     lines.add("  {action_name(plan, group[0].action)}: {labels.join(", ")}\n")
   }
@@ -144,14 +128,14 @@ fn differences(rows: [Row], timeout: Duration) -> Text {
       row.change.map(change => signed(change.value, is_time)) else "-",
       row.change.map(change => interval(change, is_time)) else "-",
       if row.p_value < 0.001 { "<0.001" } else { row.p_value.to_fixed(3) },
-      judgment(row.verdict, is_time),
+      row_word(row.verdict, is_time),
     ])
   }
 
   unicode.format_table(cells, [:left, :right, :right, :right, :right, :right, :left])
 }
 
-table judgment(verdict: RowVerdict, is_time: Bool) -> Str {
+table row_word(verdict: RowVerdict, is_time: Bool) -> Str {
   :slower                        | true                  => "SLOWER"
   :slower or :more_bytes         | _                     => "MORE"
   :allowed                       | _                     => "allowed"
@@ -190,14 +174,14 @@ fn budgets(rows: [Row], trial_count: Size, timeout: Duration) -> Text {
       if is_time { "{check.budget * 1us}" } else { "{check.budget}" },
       amount(row.medians.candidate, is_time, timeout),
       "{check.trials_over} of {trial_count}",
-      budget_judgment(check.verdict),
+      budget_word(check.verdict),
     ])
   }
 
   unicode.format_table(cells, [:left, :right, :right, :right, :left]) + "\n"
 }
 
-table budget_judgment(verdict: BudgetVerdict) -> Str {
+table budget_word(verdict: BudgetVerdict) -> Str {
   :met                  => "met"
   :over                 => "OVER"
   :unclear or :own_work => "can't tell"

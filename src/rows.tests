@@ -106,5 +106,5 @@ test "another row's allowance can't excuse a row whose own is zero" {
 
   plan = plan_with(action_lines: [each("", "allow 0ms", "allow 0%"), "allow 1ms", "allow 45us"])
   trials = Both { baseline: trials_of(baseline), candidate: trials_of(candidate) }
-  expect judge(plan, trials).1 == :slower
+  expect judge(plan, trials).verdict() == :slower
 }

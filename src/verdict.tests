@@ -4,14 +4,9 @@ import ./samples { answered, open_and_scroll, plan_with, slower_by, steady, tria
 
 // Returns the verdict, and the measures that differ.
 fn judged(baseline: List<Trial>, candidate: List<Trial>) -> (Verdict, List<Text>) {
-  trials = Both { baseline, candidate }
-  plan = open_and_scroll()
-  rows = compare(plan, trials)
-  differing = rows.filter(row => row.verdict.found is :higher | :lower)
-  (
-    decide(plan, rows, trials),
-    differing.map(row => "{row.action} {row.measure.name} {row.verdict.found}"),
-  )
+  judgment = judge(open_and_scroll(), Both { baseline, candidate })
+  differing = judgment.rows.filter(row => row.verdict.found is :higher | :lower)
+  (judgment.verdict(), differing.map(row => "{row.action} {row.measure.name} {row.verdict.found}"))
 }
 
 test "equal builds pass" { expect judged(steady(), steady()) == (:no_slowdown, []) }
@@ -60,6 +55,12 @@ test "missing evidence isn't a pass" {
   expect judged(steady(), crashed).0 == :crashed
 }
 
+test "two medians that are past the timeout can't be compared, even in a row that's faster" {
+  deaf = trials_with(trial => trial.results[0].outcome = :unanswered, 60)
+  judgment = judge(open_and_scroll(), Both { baseline: deaf, candidate: deaf[..31] + steady(29) })
+  expect judgment.rows[1].verdict == :lower and judgment.verdict() == :unmeasured
+}
+
 test "the baseline's median trial decides whether there's anything to compare with" {
   (count, blank) = (each(9, 10), each(4, 5, 6))
   var baseline = steady(count)
@@ -96,7 +97,7 @@ test "no fifth of the baseline's trials hides a slowdown, however slow they are"
       candidate: trials_of([slower_by(20 + allowance, usual), usual, usual]),
     }
 
-    verdict = judge(plan, trials).1
+    verdict = judge(plan, trials).verdict()
     expect verdict.exit_code != 0
     seen.add(verdict)
   }
@@ -122,7 +123,7 @@ test "just a fifth of the baseline's trials is set aside, rounded down" {
     candidate: trials_of([slower_by(1000, usual), third, second]),
   }
 
-  expect judge(plan_with(action_lines: ["", "", ""]), trials).1 == verdict
+  expect judge(plan_with(action_lines: ["", "", ""]), trials).verdict() == verdict
 }
 
 // Returns trials in which the first key takes this long, of which the tool's own work may be part.
@@ -147,17 +148,16 @@ test "a candidate only fails for what the tool's own work can't account for" {
     ("allow 4ms\nbudget completed max 8ms", 1ms, Verdict.allowed),
   )
   trials = Both { baseline: steady(), candidate: hindered(8ms, own_work) }
-  expect judge(open_and_scroll(line), trials).1 == verdict
+  expect judge(open_and_scroll(line), trials).verdict() == verdict
 }
 
 test "the tool's own work in one action doesn't excuse a slowdown in another" {
   var candidate = hindered(8ms, 6ms)
   for edit trial in candidate { trial.results[7] = answered(9ms) }
 
-  (rows, verdict) = judge(open_and_scroll(), Both { baseline: steady(), candidate })
-  expect verdict == :slower
-  expect rows.filter(row => row.verdict is :slower).map(row => row.action) == [1]
-  expect rows.filter(row => Verdict.own_work.lists(row)).map(row => row.action) == [0, 0, 0]
+  reasons = judge(open_and_scroll(), Both { baseline: steady(), candidate }).reasons
+  expect reasons.map(reason => (reason.verdict, reason.rows.map(row => row.action)))
+    == [(:slower, [1]), (:own_work, [0, 0, 0])]
 }
 
 test "the tool's own work doesn't make equal builds differ" {

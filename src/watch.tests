@@ -106,7 +106,7 @@ test "a failure that's lost in the noise at first is clear later, and the report
   })
 
   expect found is some(rounds) and rounds > 20
-  expect judge(plan, trials).1 == verdict
+  expect judge(plan, trials).verdict() == verdict
 }
 
 // The candidate is as slow as it may be: level with the baseline, or with that plus the allowance,
