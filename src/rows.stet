@@ -44,7 +44,7 @@ pub fn are_past_timeout(medians: Both<Int?>) -> Bool {
 
 // This measure of this action, in each of these trials.
 pub spec fn values_of(plan: Plan, trials: [Trial], action: Size, measure: Measure) -> [Int?] {
-  trials.map(trial => measure.of(trial.by_action(plan)[action]))
+  trials.map(trial => measure.of(trial.keys_of(plan, action)))
 }
 
 pub spec fn Row.values_in(self, plan: Plan, trials: [Trial]) -> [Int?] {
@@ -128,9 +128,31 @@ pub fn compare(plan: Plan, trials: Both<List<Trial>>) -> List<Row> {
     }
   }
 
+  series = measure_series(plan, trials)
+  findings = find_differences(series.map(each => each.values), trials.baseline.size)
+  excuses = find_excuses(series, trials.baseline.size)
+  List.filled_by(series.size, at => series[at].row(findings[at], excuses[at]))
+}
+
+fn measure_series(plan: Plan, trials: Both<List<Trial>>) -> List<Series> {
+  claim result.size == plan.actions.size * Measure.all.size
+  claim every index, each in result {
+    each.action == index / Measure.all.size and Int(each.measure) == index % Measure.all.size
+  }
+
+  claim every each in result {
+    (action, measure) = (each.action, each.measure)
+    each.values.baseline == values_of(plan, trials.baseline, action, measure)
+      and each.values.candidate == values_of(plan, trials.candidate, action, measure)
+      and each.without_own_work
+        == values_of(plan, without_own_work(trials.candidate), action, measure)
+      and each.allowance == plan.tolerances.allowance(action, measure)
+      and each.budget == plan.tolerances.budget(action, measure)
+  }
+
   measured = trials.map(build => measure_trials(plan, build))
   measured_without_own_work = measure_trials(plan, without_own_work(trials.candidate))
-  series = List.filled_by(plan.actions.size * Measure.all.size, index => {
+  List.filled_by(plan.actions.size * Measure.all.size, index => {
     action = index / Measure.all.size
     measure = Measure.all[index % Measure.all.size]
     Series {
@@ -142,10 +164,6 @@ pub fn compare(plan: Plan, trials: Both<List<Trial>>) -> List<Row> {
       budget: plan.tolerances.budget(action, measure),
     }
   })
-
-  findings = find_differences(series.map(each => each.values), trials.baseline.size)
-  excuses = find_excuses(series, trials.baseline.size)
-  List.filled_by(series.size, at => series[at].row(findings[at], excuses[at]))
 }
 
 // Returns each row's value in each of the trials.
@@ -205,8 +223,26 @@ fn Series.is_changed_by(self, excuse: Excuse) -> Bool {
   }
 }
 
+// An excuse needs an allowance above zero, or some of the tool's own work. With no excuse, a lead
+// survives both.
+spec fn Series.bears_out(self, excuse: Excuse?) -> Bool {
+  match excuse {
+    some(:allowance) => @allowance is some(allowed) and (allowed.micros > 0 or allowed.percent > 0)
+    some(:own_work) => @without_own_work != @values.candidate
+    none => if lead_over(@values.candidate, @values.baseline) > 0 {
+      lead_over(@without_own_work, raised(@values.baseline, @allowance)) > 0
+    }
+  }
+}
+
 // Returns the first excuse that holds for each row.
 fn find_excuses(series: [Series], trials: Size) -> List<Excuse?> {
+  claim result.size == series.size
+  claim every at, each in series { each.bears_out(result[at]) }
+  claim every at, found in result {
+    if found is some(excuse) { retest(series, excuse, trials)[at] }
+  }
+
   by_allowance = retest(series, :allowance, trials)
   by_own_work = retest(series, :own_work, trials)
   List.filled_by(series.size, at => {
@@ -219,8 +255,9 @@ fn find_excuses(series: [Series], trials: Size) -> List<Excuse?> {
 fn retest(series: [Series], excuse: Excuse, trials: Size) -> List<Bool> {
   claim result.size == series.size
   claim every at, each in series {
-    found = find_differences(series.map(other => other.values_given(excuse)), trials)[at]
-    result[at] == (each.is_changed_by(excuse) and found.difference is not :higher)
+    values = series.map(other => other.values_given(excuse))
+    result[at]
+      == (each.is_changed_by(excuse) and find_differences(values, trials)[at].difference != :higher)
   }
 
   if not series.any(each => each.is_changed_by(excuse)) { return List.filled(series.size, false) }
@@ -232,6 +269,8 @@ fn retest(series: [Series], excuse: Excuse, trials: Size) -> List<Bool> {
 }
 
 fn Series.row(self, finding: Finding, excuse: Excuse?) -> Row {
+  claim result.verdict.found == finding.difference and identical(result.p_value, finding.p_value)
+
   is_known = not @values.baseline.has(none) and not @values.candidate.has(none)
   has_enough_trials = finding.difference is not :too_few_trials
   known = @values.map(build => build.filter_map(value => value))
@@ -250,9 +289,19 @@ fn Series.row(self, finding: Finding, excuse: Excuse?) -> Row {
 fn Series.medians(self) -> Both<Int?> { @values.map(build => percentile(build, 50)) }
 
 fn Series.verdict(self, found: Difference, excuse: Excuse?) -> RowVerdict {
-  claim result.found == found
+  require not @values.baseline.is_empty() and not @values.candidate.is_empty()
+  claim if result is :allowed | :unclear_slowdown { excuse == :allowance }
+  claim if result is :own_work { excuse == :own_work }
+
+  spec is_plain =
+    is_plain_slowdown(@values.baseline, @values.candidate, @allowance else Allowance {})
+  claim if @measure.is_time and is_plain {
+    result is not :noise | :unmeasured | :allowed
+      and lead_over(@values.candidate, @values.baseline) > 0
+  }
 
   allowance = @allowance else Allowance {}
+  proof plain_is_higher(@values.baseline, @values.candidate, allowance)
   match found {
     :higher => match excuse {
       none => if @measure.is_slowdown { :slower } else { :more_bytes }

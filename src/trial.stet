@@ -18,15 +18,19 @@ pub fn Trial.without_own_work(self) -> Trial {
   Trial { ..self, results: @own_work.taken_off(@results), own_work: OwnWork {} }
 }
 
+pub spec fn Trial.keys_of(self, plan: Plan, action: Int) -> [KeyResult] {
+  if @results.size != plan.keys.size { return [] }
+
+  range_list(0, plan.keys.size)
+    .filter(index => plan.keys[index].action == action)
+    .map(index => @results[index])
+}
+
 // Returns the results of each action's keys, in one pass however many actions there are.
 pub fn Trial.by_action(self, plan: Plan) -> List<List<KeyResult>> {
   require @results.size == plan.keys.size
   claim result.size == plan.actions.size
-  claim every action, keys in result {
-    keys == range_list(0, plan.keys.size)
-      .filter(index => plan.keys[index].action == action)
-      .map(index => @results[index])
-  }
+  claim every action, keys in result { keys == @keys_of(plan, action) }
 
   var actions = List.filled(plan.actions.size, List<KeyResult>())
   for index, key in plan.keys { actions[key.action].push(@results[index]) }

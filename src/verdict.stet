@@ -48,10 +48,15 @@ pub data Judgment { rows: List<Row>, reasons: List<Reason> }
 
 pub fn Judgment.verdict(self) -> Verdict { @reasons[0].verdict }
 
-// Whether the verdict names a row that's slower or over budget.
+// Whether the verdict names some rows, which are just those that are slower, or else over budget.
 pub spec fn Judgment.names_a_failure(self) -> Bool {
-  @reasons.size > 0
-    and any row in @reasons[0].rows { row.verdict is :slower or row.budget?.verdict == :over }
+  first = @reasons.first() else return false
+  first.rows.size > 0
+    and if first.verdict is :slower {
+      identical(first.rows, @rows.filter(row => row.verdict is :slower))
+    } else {
+      identical(first.rows, @rows.filter(row => row.budget?.verdict == :over))
+    }
 }
 
 pub fn judge(plan: Plan, trials: Both<List<Trial>>) -> Judgment {
@@ -144,12 +149,37 @@ fn decide(plan: Plan, rows: [Row], trials: Both<List<Trial>>) -> List<Reason> {
     2 * count_flawless(trials.candidate) >= trials.candidate.size
   }
 
-  reasons = Verdict.all.filter_map(each => each.find_reason(plan, rows, trials))
+  var reasons = List<Reason>()
+  for at, each in Verdict.all {
+    // The first reason is its own verdict's, and no verdict that applies comes before it.
+    invariant if reasons.first() is some(first) {
+      Int(first.verdict) < at
+        and identical(first.verdict.find_reason(plan, rows, trials), some(first))
+    }
+
+    invariant every earlier: Verdict {
+      if Int(earlier) < at and (reasons.is_empty() or Int(earlier) < Int(reasons[0].verdict)) {
+        earlier.find_reason(plan, rows, trials) returns _
+          and earlier.find_reason(plan, rows, trials) is none
+      }
+    }
+
+    if each.find_reason(plan, rows, trials) is some(reason) { reasons.push(reason) }
+  }
+
   if reasons.is_empty() { [Reason { verdict: :no_slowdown }] } else { reasons }
 }
 
 // Returns none if this verdict doesn't apply to the run.
 fn Verdict.find_reason(self, plan: Plan, rows: [Row], trials: Both<List<Trial>>) -> Reason? {
+  claim if self is :dropped_keys and result is none {
+    2 * count_flawless(trials.candidate) >= trials.candidate.size
+  }
+
+  claim if self is :no_baseline and result is none {
+    every action in 0..plan.actions.size { has_delays(plan, trials.baseline, action) }
+  }
+
   match self {
     :slower => @for_rows(rows, row => row.verdict is :slower)
     :over_budget => @for_rows(rows, row => row.budget?.verdict == :over)
@@ -205,6 +235,8 @@ fn unanswered_actions(plan: Plan, trials: [Trial]) -> List<Size> {
   // Of two middle trials, the median is the one with fewer unanswered keys, as in a row.
   var actions = List<Size>()
   for action in 0..plan.actions.size {
+    prove blanks.count(is_blank => is_blank[action])
+      == trials.size - count_with_delays(plan, trials, action)
     if 2 * blanks.count(is_blank => is_blank[action]) > trials.size { actions.push(action) }
   }
 
@@ -217,7 +249,7 @@ spec fn has_delays(plan: Plan, trials: [Trial], action: Size) -> Bool {
 }
 
 spec fn count_with_delays(plan: Plan, trials: [Trial], action: Size) -> Int {
-  trials.count(trial => trial.by_action(plan)[action].any(key => key.outcome is not :unanswered))
+  trials.count(trial => trial.keys_of(plan, action).any(key => key.outcome is not :unanswered))
 }
 
 // Returns how many of the trials left a key unanswered, in whichever actions, if over half did.
