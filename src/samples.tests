@@ -3,6 +3,7 @@ import ./builds { Both }
 import ./ledger { Delays, KeyResult }
 import ./plan { Plan, parse }
 import ./trial { Trial }
+import ./workload { no_share }
 
 // Returns a plan with these settings, and an action of one key for each of `action_lines`.
 pub fn plan_with(settings: Str = "", action_lines: [Text] = ["", ""]) -> Plan {
@@ -62,6 +63,12 @@ pub fn trials_of(delays: [List<Int?>]) -> List<Trial> {
       answered(micros * 1us, bytes: 0)
     }),
   })
+}
+
+// Says that this much of one key's delays may be the tool's own work, and none of the others'.
+pub fn set_own_work(edit trial: Trial, index: Size, share: Delays) {
+  trial.own_work.shares = List.filled(trial.results.size, no_share)
+  trial.own_work.shares[index] = share
 }
 
 pub fn slower_by(micros: Int, delays: [Int?]) -> List<Int?> {

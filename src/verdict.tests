@@ -1,6 +1,8 @@
 import random
 import ./ledger { Delays }
-import ./samples { answered, open_and_scroll, plan_with, slower_by, steady, trials_of, trials_with }
+import ./samples {
+  answered, open_and_scroll, plan_with, set_own_work, slower_by, steady, trials_of, trials_with,
+}
 
 // Returns the verdict, and the measures that differ.
 fn judged(baseline: List<Trial>, candidate: List<Trial>) -> (Verdict, List<Text>) {
@@ -130,7 +132,7 @@ test "just a fifth of the baseline's trials is set aside, rounded down" {
 fn hindered(delay: Duration, own_work: Duration) -> List<Trial> {
   trials_with(trial => {
     trial.results[0] = answered(delay)
-    trial.own_work.shares[0] = Delays { first_response: 0ms, completed: own_work }
+    set_own_work(edit trial, 0, Delays { first_response: 0ms, completed: own_work })
   })
 }
 

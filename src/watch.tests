@@ -1,7 +1,7 @@
 import random
 import ./ledger { Delays, KeyResult }
 import ./plan { Key, parse }
-import ./samples { key, plan_with, round_of }
+import ./samples { key, plan_with, round_of, set_own_work }
 import ./verdict { Verdict, judge }
 
 // Returns the first of the rounds after which the failure is clear. They're numbered from 1.
@@ -41,7 +41,7 @@ test "nor is a delay that may be the tool's own work" {
   plan = plan_with(each("", "allow 1s\nbudget completed max 100us"))
   micros = each(150, 151)
   var round = round_of(plan, key(100), key(micros))
-  round.candidate.own_work.shares[1] = Delays { first_response: 50us, completed: 50us }
+  set_own_work(edit round.candidate, 1, Delays { first_response: 50us, completed: 50us })
   expect (first_clear(plan, 100, _ => round) is none) == (micros == 150)
 }
 

@@ -64,21 +64,20 @@ fn Spell.time_within(self, from: Duration, to: Duration) -> Duration {
 // What's kept of the work once a trial is over.
 pub data OwnWork {
   longest_spell: Duration = 0s,
-  // The most that it can have added to a key's delays, by the key's index, if that's anything.
-  shares: Map<Size, Delays> = Map(),
+  shares: List<Delays> = [],  // The most that it can have added to each key's delays.
 }
 
-pub fn Workload.sum_up(self, keys: [Key], results: [KeyResult]) -> OwnWork {
-  var shares = Map<Size, Delays>()
-  for index, key in keys {
-    delays = results[index].outcome.delays() else continue
-    share = Delays {
-      first_response: @share_of(key.due, key.due + delays.first_response),
-      completed: @share_of(key.due, key.due + delays.completed),
-    }
+pub const no_share = Delays { first_response: 0s, completed: 0s }
 
-    if share != Delays { first_response: 0s, completed: 0s } { shares[index] = share }
-  }
+pub fn Workload.sum_up(self, keys: [Key], results: [KeyResult]) -> OwnWork {
+  shares = List.filled_by(keys.size, index => {
+    due = keys[index].due
+    delays = results[index].outcome.delays() else return no_share
+    Delays {
+      first_response: @share_of(due, due + delays.first_response),
+      completed: @share_of(due, due + delays.completed),
+    }
+  })
 
   OwnWork { longest_spell: @longest_spell, shares }
 }
