@@ -61,11 +61,5 @@
   slower. A percentage is of each baseline trial's own value. One that rounds down to nothing in
   every trial is an allowance of zero.
 - If keylag's own work is too little to change the order of any two trials, it accounts for nothing.
-- keylag can't tell if a build crashed, if one ended before its keys were done, if both builds leave
-  keys of the same action unanswered in their median trial, if the baseline's leaves all of an
-  action's keys unanswered, if even a clean split of the trials could be chance, or if most of the
-  candidate's trials left a key unanswered. The report's ending gives the first of these that
-  applies, and then any row or budget that it can't tell about. If the last applies, the report says
-  how many trials did, whatever the exit.
 - The odds that `--fail-fast` needs grow with the round and, for a slowdown, with the number of
   actions, but don't depend on `--trials`.
