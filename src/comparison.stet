@@ -49,7 +49,7 @@ pub fn run_trials(
       and ran.baseline.size < count
       and result.judgment.verdict().exit_code == 1
       and result.judgment.verdict() is :slower | :over_budget
-      and result.judgment.names_a_failure()
+      and result.judgment.reasons[0].names_a_failure(result.judgment.rows)
   }
 
   var trials = Both { baseline: List<Trial>(), candidate: List<Trial>() }

@@ -43,21 +43,21 @@ pub data Reason {
   note: Text? = none,        // This goes with the notes on the builds, whichever does.
 }
 
+// Whether it names some rows, which are just those that are slower, or else over budget.
+pub spec fn Reason.names_a_failure(self, all_rows: [Row]) -> Bool {
+  failed = if @verdict is :slower {
+    all_rows.filter(row => row.verdict is :slower)
+  } else {
+    all_rows.filter(row => row.budget?.verdict == :over)
+  }
+
+  @rows.size > 0 and identical(@rows, failed)
+}
+
 // `reasons` are in the order of their verdicts, and there's always at least one.
 pub data Judgment { rows: List<Row>, reasons: List<Reason> }
 
 pub fn Judgment.verdict(self) -> Verdict { @reasons[0].verdict }
-
-// Whether the verdict names some rows, which are just those that are slower, or else over budget.
-pub spec fn Judgment.names_a_failure(self) -> Bool {
-  first = @reasons.first() else return false
-  first.rows.size > 0
-    and if first.verdict is :slower {
-      identical(first.rows, @rows.filter(row => row.verdict is :slower))
-    } else {
-      identical(first.rows, @rows.filter(row => row.budget?.verdict == :over))
-    }
-}
 
 pub fn judge(plan: Plan, trials: Both<List<Trial>>) -> Judgment {
   spec passes = result.verdict().exit_code == 0
@@ -67,7 +67,7 @@ pub fn judge(plan: Plan, trials: Both<List<Trial>>) -> Judgment {
   }
 
   // A failure has a row to show for it.
-  claim if result.verdict().exit_code == 1 { result.names_a_failure() }
+  claim if result.verdict().exit_code == 1 { result.reasons[0].names_a_failure(result.rows) }
 
   // In a pass, at least half of the candidate's trials kept to each budget.
   claim every row in result.rows {
@@ -123,6 +123,7 @@ fn decide(plan: Plan, rows: [Row], trials: Both<List<Trial>>) -> List<Reason> {
   claim (verdict is :slower) == rows.any(row => row.verdict is :slower)
   claim (verdict.exit_code == 1)
     == (verdict is :slower or rows.any(row => row.budget?.verdict == :over))
+  claim if verdict.exit_code == 1 { result[0].names_a_failure(rows) }
 
   // In a pass, every budget is met and every excused slowdown is allowed, and the verdict admits
   // it.
